@@ -1,0 +1,61 @@
+// The stored data, who may reach it, and the rules that every change to it has to pass. The tables
+// are private, so a route can only get a co-op by saying who is asking.
+import error
+import server/saved_state { Tx }
+import server/store
+import ./coop { Coop }
+
+const max_coops_per_member = 50
+
+data CoopIndexes { member: store.Index<Text> }
+
+CoopIndexes is store.Indexes<Text, Coop> {
+  fn add_keys(edit self, _id: Text, coop: Coop) {
+    for neighbor in coop.neighbors { @member.add(neighbor.member) }
+  }
+}
+
+pub type State { coops: store.Table<Text, Coop, store.InMemory, CoopIndexes> = store.Table() }
+pub State is store.Tables
+
+pub const database = saved_state.Database<State>.new()
+
+fn State.check_quota(self, member: Str) {
+  if @coops.count_by(it => it.member, member) >= max_coops_per_member {
+    fail error.conflict("You're in too many co-ops. Leave one first.", code: "too_many_coops")
+  }
+}
+
+// Returns the new co-op's id.
+pub fn State.add_coop(edit self, edit tx: Tx, take coop: Coop) -> Text {
+  @check_quota(tx.user_id)
+  id = tx.new_id()
+  @coops.insert(id, coop)
+  id
+}
+
+// The last neighbor to leave takes the co-op with them.
+fn State.leave(edit self, tx: Tx, id: Str) {
+  var coop = @coops.get(id) else panic("the id came from the table")
+  coop.leave(tx.user_id)
+  if coop.neighbors.is_empty() { @coops.remove(id) } else { @coops.put(id, coop) }
+}
+
+// The library calls this as the member whose account was deleted.
+pub fn State.remove_member(edit self, edit tx: Tx, _member_id: Str) {
+  State { coops: _ } = self  // A new table won't compile until it's listed here.
+  for id in @coops.all_with_key(it => it.member, tx.user_id).keys() { @leave(tx, id) }
+}
+
+pub State is saved_state.Stored {
+  keeps_members = true
+
+  // This runs after every change, whichever route or job made it. If a rule is broken, nothing is
+  // saved.
+  fn rules(before: State, after: State, edit tx: Tx) {
+    State { coops } = after  // A new table won't compile until it's listed here.
+
+    by_neighbor = coops.all_old_rows(before.coops, coop => coop.has_neighbor(tx.user_id))
+    tx.guard_rule("only a neighbor changes a co-op", by_neighbor)
+  }
+}

@@ -1,0 +1,35 @@
+// These tests break each rule in `State.rules` on purpose. The routes never do, so nothing else
+// would notice if a rule were weakened or removed.
+
+fn anns_coop() -> Coop { Coop("Valley", 2, "ann", "Ann") }
+
+fn with_anns_coop() -> State {
+  var state = State {}
+  state.coops.insert("valley", anns_coop())
+  state
+}
+
+fn is_allowed(before: State, user_id: Str, make_edit: fn(edit State)) -> Bool {
+  var after = copy before, tx = saved_state.fake_tx(user_id, Moment.epoch())
+  make_edit(edit after)
+  saved_state.run_rules(before, after, edit tx)
+  tx.broken_rule is none
+}
+
+test "only a neighbor changes a co-op" {
+  expect is_allowed(with_anns_coop(), "ann", state => state.coops.remove("valley"))
+  expect not is_allowed(with_anns_coop(), "bo", state => state.coops.remove("valley"))
+}
+
+test "a member is in at most 50 co-ops" {
+  var state = State {}, tx = saved_state.fake_tx("ann", Moment.epoch())
+  for _ in 0..50 { _ = state.add_coop(edit tx, anns_coop()) }
+  expect state.add_coop(edit tx, anns_coop()) fails error.Error { status: 409, .. }
+}
+
+test "a removed member's co-op is deleted, and nobody else's is" {
+  var state = with_anns_coop(), tx = saved_state.fake_tx("ann", Moment.epoch())
+  state.coops.insert("ridge", Coop("Ridge", 2, "bo", "Bo"))
+  state.remove_member(edit tx, "ann")
+  expect state.coops.all().keys() == ["ridge"]
+}
