@@ -1,8 +1,8 @@
 // A co-op is one game: a few neighbors, and the season that they play together.
 import server/store
+import ./field { FarmCount }
 
 pub type CoopName = Text where 1 <= it.char_count() <= 80
-pub type FarmCount = Int where 2 <= it <= 6
 
 // `member` is an account's id, and `farm` counts from 0.
 pub data Neighbor { member: Text, name: Text, farm: Size }

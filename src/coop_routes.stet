@@ -4,7 +4,8 @@ import json { Json }
 import server/http { Created, Reply, Request, Response, SignedIn }
 import server/saved_state { Tx }
 import server/verbs { Verbs }
-import ./coop { Coop, CoopName, FarmCount }
+import ./coop { Coop, CoopName }
+import ./field { FarmCount }
 import ./state { database }
 
 pub fn add_routes(edit router: http.Router<Text>) { router.write("POST /coops", create) }
