@@ -1,0 +1,62 @@
+// A cart shuttles between a field and the yard.
+import ./field { Field }
+import ./grain { Grain, Kg }
+import ./yard { Yard }
+
+pub const cart_kg = 10_000
+const tip_kg_per_minute = 2_000
+
+type Place = yard | outbound(field: Size, minutes: Size) | in_field(Size) | inbound(minutes: Size)
+
+pub type Cart {
+  pub route: List<Size> = [],  // the fields to serve, the most pressing first
+  place: Place = :yard,
+  pub readonly load: Grain = Grain.empty(),
+}
+  claim @load.kg <= cart_kg
+
+pub Cart is Equal
+
+pub fn Cart.new() -> Cart { Cart {} }
+
+pub fn Cart.room(self) -> Kg { cart_kg - @load.kg }
+
+pub fn Cart.is_in(self, field: Size) -> Bool { @place is :in_field(here) and here == field }
+
+pub fn Cart.is_on_road(self) -> Bool { @place is :outbound(_, _) | :inbound(_) }
+
+// Whether the dryer's bin is too full for the cart to tip at its usual rate.
+pub fn Cart.is_queueing(self, yard: Yard) -> Bool {
+  @place is :yard and yard.room_for(@load) < min(@load.kg, tip_kg_per_minute)
+}
+
+pub fn Cart.fill(edit self, grain: Grain) {
+  require grain.kg <= @room()
+  claim @load.kg == old @load.kg + grain.kg
+
+  @load.add(grain)
+}
+
+// Spends a minute serving `target`, or heading home if there's none. Every road leads through the
+// yard, and a cart only leaves the yard empty.
+pub fn Cart.haul(edit self, target: Size?, fields: [Field], edit yard: Yard) {
+  claim @load.kg + yard.bin.kg + yard.stored == old (@load.kg + yard.bin.kg + yard.stored)
+  claim yard.heated == old yard.heated
+
+  match @place {
+    :yard => if @load.kg > 0 {
+      yard.receive(edit @load, tip_kg_per_minute)
+    } else if target is some(field) {
+      @place = :outbound(field, fields[field].minutes_away)
+    }
+    :outbound(field, minutes) => @place = if minutes > 1 {
+      :outbound(field, minutes - 1)
+    } else {
+      :in_field(field)
+    }
+    :in_field(field) => if @room() == 0 or target != field {
+      @place = :inbound(fields[field].minutes_away)
+    }
+    :inbound(minutes) => @place = if minutes > 1 { :inbound(minutes - 1) } else { :yard }
+  }
+}
