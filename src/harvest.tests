@@ -1,0 +1,131 @@
+import ./machine { StopCause }
+
+// The dew lifts just as a combine that set out at the start reaches its field.
+const fair = Weather { day: 1, dew_lifts: 30, cutting_ends: 630 }
+
+const near = 0
+const far = 1
+const wet = 2
+const small = 3
+
+fn harvest_with(combines: List<List<Size>>, carts: List<List<Size>>) -> Harvest {
+  fields: List<Field> = [
+    Field("near", 0, 5, 500_000, 13),
+    Field("far", 0, 25, 500_000, 13),
+    Field("wet", 1, 5, 500_000, 24),
+    Field("small", 1, 5, 9_100, 13),
+  ]
+
+  var harvest = Harvest(fields, combines.size, carts.size, Yard(20_000, 5_000))
+  for at, route in combines { harvest.assign(:combine(at), route) }
+  for at, route in carts { harvest.assign(:cart(at), route) }
+  harvest
+}
+
+// Runs a whole day, and returns how many of the working minutes each combine spent on what.
+fn Harvest.tally(edit self, stops: Stops = Stops()) -> List<Map<Activity, Int>> {
+  var tallies = List.filled(@combines.size, Map<Activity, Int>())
+  for minute in 0..1440 {
+    work = @run_minute(Conditions { weather: fair, minute, stops })
+    if minute >= fair.cutting_ends { continue }
+    for at, activity in work.activities { tallies[at].increment(activity) }
+  }
+
+  tallies
+}
+
+fn broken(machine: Machine) -> Stops { Stops([(machine, StopCause.breakdown)]) }
+
+test "with no cart, a combine fills its tank and stops" {
+  var harvest = harvest_with([[near]], [[far]])
+  tally = harvest.tally()[0]
+  expect tally[:moving] == 30 and tally[:cutting] == 20 and tally[:no_cart_sent] == 580
+  expect harvest.fields[near].standing == 494_000 and harvest.yard.stored == 0
+}
+
+test "one cart keeps up with a near field, and the last load is stored overnight" {
+  var harvest = harvest_with([[near]], [[near]])
+  expect harvest.tally()[0][:cutting] == 600 and harvest.yard.stored == 180_000
+}
+
+test "a far field needs more than one cart" {
+  var one = harvest_with([[far]], [[far]]), two = harvest_with([[far]], [[far], [far]])
+  expect one.tally()[0][:carts_busy] > 250
+  expect two.tally()[0][:carts_busy] < 60
+}
+
+test "wet grain backs up from the dryer to the combine, and some of it spoils" {
+  var harvest = harvest_with([[wet]], [[wet]])
+  expect harvest.tally()[0][:dryer_full] > 400 and harvest.yard.heated > 0
+}
+
+test "a stopped dryer or cart is named as what holds a combine up" {
+  var no_dryer = harvest_with([[wet]], [[wet]]), no_cart = harvest_with([[near]], [[near]])
+  expect no_dryer.tally(broken(:dryer))[0][:dryer_stopped] > 400 and no_dryer.yard.stored == 0
+  expect no_cart.tally(broken(:cart(0)))[0][:cart_stopped] == 580
+}
+
+test "a combine and its cart go on to the next field" {
+  var harvest = harvest_with([[small, near]], [[small, near]])
+  tally = harvest.tally()[0]
+  expect tally[:moving] == 60 and tally[:cutting] == 570
+  expect harvest.fields[small].standing == 0
+  expect harvest.yard.stored == 9_100 + 500_000 - harvest.fields[near].standing
+}
+
+test "a cart leaves a broken combine for the next field on its route" {
+  var harvest = harvest_with([[far], [near]], [[far, near]])
+  _ = harvest.run_minute(Conditions { weather: fair, minute: 0, stops: Stops() })
+  tallies = harvest.tally(broken(:combine(0)))
+  expect tallies[0][:breakdown] == 630 and tallies[1][:cutting] == 600
+}
+
+test "two combines in a field share one cart, and the fuller tank goes first" {
+  var harvest = harvest_with([[near], [near]], [[near]])
+  for minute in 0..60 {
+    _ = harvest.run_minute(Conditions { weather: fair, minute, stops: broken(:cart(0)) })
+  }
+
+  // Both tanks are full now, and the cart needs six minutes to arrive. A tie goes to the first.
+  var tanks = List<List<Int>>()
+  for minute in 60..67 {
+    _ = harvest.run_minute(Conditions { weather: fair, minute, stops: Stops() })
+    tanks.push(harvest.combines.map(combine => combine.tank.kg))
+  }
+
+  expect tanks[4..] == [[6_000, 6_000], [3_300, 6_000], [3_600, 3_300]]
+}
+
+type Pick = Int where 0 <= it <= 3
+
+// This watches the grain from outside, without the code's own idea of which cart is where.
+test "whatever the orders, grain only leaves a tank for a cart in the same field" (
+  first: [Pick; 2],
+  second: [Pick; 2],
+  hauls: [[Pick; 2]; 2],
+  stopped: Pick,
+) {
+  routes = [first, second, hauls[0], hauls[1]].map(route => route.map(field => Size(field)))
+  var harvest = harvest_with(copy routes[..2], copy routes[2..])
+  for minute in 0..300 {
+    before = copy harvest
+    stops = if 100 <= minute < 160 { broken(harvest.machines()[stopped + 1]) } else { Stops() }
+    work = harvest.run_minute(Conditions { weather: fair, minute, stops })
+
+    var unloading = 0, cutting = 0
+    for at, combine in before.combines {
+      has_cart = combine.field is some(field) and harvest.carts.any(cart => cart.is_in(field))
+      is_cutting = work.activities[at] is :cutting
+      if combine.tank.kg == 6_000 and not has_cart { expect not is_cutting }
+      if is_cutting { cutting += 1 }
+      if harvest.combines[at].tank.kg < combine.tank.kg {
+        expect has_cart
+        unloading += 1
+      }
+    }
+
+    filling = [0, 1].count(at => harvest.carts[at].load.kg > before.carts[at].load.kg)
+    cut = before.fields.sum(field => field.standing) - harvest.fields.sum(field => field.standing)
+    expect unloading <= filling and cutting <= cut <= 300 * cutting
+  }
+}
