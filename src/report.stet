@@ -1,0 +1,30 @@
+// What the players come back to after a day.
+import ./grain { Kg }
+import ./timeline { Timeline }
+import ./weather { Weather }
+
+// Where the whole crop is.
+pub data Account {
+  crop: Kg,
+  standing: Kg = 0,
+  in_tanks: Kg = 0,
+  in_carts: Kg = 0,
+  at_dryer: Kg = 0,
+  stored: Kg = 0,
+  heated: Kg = 0,
+  lost_to_rain: Kg = 0,
+}
+
+pub spec fn Account.adds_up(self) -> Bool {
+  @crop == @standing + @in_tanks + @in_carts + @at_dryer + @stored + @heated + @lost_to_rain
+}
+
+pub fn Account.spoiled(self) -> Int { @heated + @lost_to_rain }
+
+pub data Report {
+  weather: Weather,
+  opening: Account,
+  closing: Account,
+  cut_by_field: List<Kg>,
+  timelines: List<Timeline>,  // one for each combine, up to when cutting ends
+}

@@ -1,0 +1,113 @@
+// A season is six days of harvest, and the rain comes on the last. All of its luck is drawn from
+// the seed at the start, so the same seed and the same orders always give the same season.
+import random
+import ./field { FarmCount, draw_fields }
+import ./harvest { Conditions, Harvest }
+import ./machine { Activity, Machine, Stops }
+import ./report { Account, Report }
+import ./timeline { Timeline }
+import ./weather { Day, Weather, minutes_per_day, season_days }
+import ./yard { Yard }
+
+// The crop and the yard grow with the number of combines, so every size of co-op is about as hard.
+const crop_kg_per_combine = 800_000
+const bin_kg_per_combine = 50_000
+const drying_grams_per_combine = 4_000
+
+// There are never enough carts to give every combine two.
+table fleet(farms: FarmCount) -> (Size, Size) {
+  2 or 3 => (2, 3)
+  4      => (3, 5)
+  5 or 6 => (4, 6)
+}
+
+pub type Season {
+  pub readonly forecast: List<Weather>,
+  pub readonly days_run: Size = 0,
+  pub readonly harvest: Harvest,
+}
+  claim @forecast.size == season_days and @days_run <= season_days
+  claim every at, weather in @forecast { weather.day == at + 1 }
+
+pub Season is Equal
+
+pub fn Season.new(farms: FarmCount, seed: u32) -> Season {
+  var rng = random.new(seed), forecast = List<Weather>()
+  for day in 1..season_days + 1 { forecast.push(Weather.draw(day, edit rng)) }
+  (combines, carts) = fleet(farms)
+  fields = draw_fields(farms, combines * crop_kg_per_combine, edit rng)
+  yard = Yard(combines * bin_kg_per_combine, combines * drying_grams_per_combine)
+  Season { forecast, harvest: Harvest(fields, combines, carts, yard) }
+}
+
+pub fn Season.is_over(self) -> Bool { @days_run == season_days }
+
+// The day that the players are planning.
+pub fn Season.next_day(self) -> Day? {
+  if @is_over() { none } else { @days_run + 1 }
+}
+
+pub fn Season.assign(edit self, machine: Machine, take route: List<Size>) {
+  require machine is not :dryer and route.all(field => field < @harvest.fields.size)
+
+  @harvest.assign(machine, route)
+}
+
+// The rain takes whatever isn't in the store by the morning after it.
+pub fn Season.account(self) -> Account {
+  claim result.adds_up() and result.crop == @harvest.crop and result.stored == @harvest.yard.stored
+
+  Harvest { crop, fields, combines, carts, yard } = @harvest
+  standing = fields.sum(field => field.standing)
+  in_tanks = combines.sum(combine => combine.tank.kg)
+  in_carts = carts.sum(cart => cart.load.kg)
+  (at_dryer, stored, heated) = (yard.bin.kg, yard.stored, yard.heated)
+  if @is_over() {
+    Account { crop, stored, heated, lost_to_rain: standing + in_tanks + in_carts + at_dryer }
+  } else {
+    Account { crop, standing, in_tanks, in_carts, at_dryer, stored, heated }
+  }
+}
+
+pub fn Season.run_day(edit self) -> Report {
+  require not @is_over()
+  claim @days_run == old @days_run + 1 and result.weather.day == @days_run
+  claim result.opening.adds_up() and result.closing.adds_up()
+  claim result.closing.crop == result.opening.crop
+  claim result.timelines.size == @harvest.combines.size
+  claim every timeline in result.timelines { timeline.minutes() == result.weather.cutting_ends }
+
+  weather = @forecast[@days_run]
+  opening = @account()
+  stood = @harvest.fields.map(field => field.standing)
+  timelines = work_day(edit @harvest, weather)
+  @days_run += 1
+  cut_by_field = List.filled_by(stood.size, at => Size(stood[at] - @harvest.fields[at].standing))
+  Report { weather, opening, closing: @account(), cut_by_field, timelines }
+}
+
+fn work_day(edit harvest: Harvest, weather: Weather) -> List<Timeline> {
+  claim harvest.crop == old harvest.crop and result.size == harvest.combines.size
+  claim every timeline in result { timeline.minutes() == weather.cutting_ends }
+
+  var timelines = List.filled(harvest.combines.size, Timeline())
+  for minute in 0..minutes_per_day {
+    invariant every timeline in timelines {
+      timeline.minutes() == min(minute, weather.cutting_ends)
+    }
+
+    work = harvest.run_minute(Conditions { weather, minute, stops: Stops() })
+    if minute < weather.cutting_ends { add_minute(edit timelines, work.activities) }
+  }
+
+  timelines
+}
+
+fn add_minute(edit timelines: [Timeline], activities: [Activity]) {
+  require timelines.size == activities.size
+  claim every at in 0..timelines.size {
+    timelines[at].minutes() == (old timelines)[at].minutes() + 1
+  }
+
+  for at, activity in activities { timelines[at].add_minute(activity) }
+}

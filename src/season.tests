@@ -1,0 +1,51 @@
+// Sends each combine through its share of the fields, driest first, with the carts spread among
+// them.
+fn Season.assign_sensibly(edit self) {
+  fields = copy @harvest.fields
+  driest_first =
+    List.filled_by(fields.size, at => Size(at)).sorted_by(at => fields[at].moisture_on(1))
+  combines = @harvest.combines.size
+  for machine in @harvest.machines() {
+    number = match machine {
+      :combine(at) | :cart(at) => at % combines
+      :dryer => continue
+    }
+
+    var route = List<Size>()
+    for at in number..fields.size by combines { route.push(driest_first[at]) }
+    @assign(machine, route + driest_first.reversed().filter(field => not route.has(field)))
+  }
+}
+
+fn Season.run_out(edit self) -> List<Report> {
+  var reports = List<Report>()
+  while not @is_over() { reports.push(@run_day()) }
+  reports
+}
+
+test "with no orders, the rain takes the whole crop" {
+  var season = Season(3, 1)
+  reports = season.run_out()
+  expect reports.map(report => report.weather.day) == [1, 2, 3, 4, 5, 6]
+  expect reports[4].closing.spoiled() == 0
+  expect reports[5].closing.lost_to_rain == season.harvest.crop and season.next_day() is none
+}
+
+test "each day's account carries on from the last, and matches what was cut" {
+  var season = Season(each(2, 4, 6), 7)
+  season.assign_sensibly()
+  var last = season.account(), cut = 0
+  for report in season.run_out() {
+    closing = report.closing
+    cut += report.cut_by_field.sum()
+    expect report.opening == last and closing.stored > last.stored
+    if not report.weather.brings_rain() { expect closing.standing == closing.crop - cut }
+    last = closing
+  }
+
+  expect last.stored + last.spoiled() == season.harvest.fields.sum(field => field.crop)
+}
+
+test "the same seed gives the same season, and another seed doesn't" {
+  expect Season(3, 7) == Season(3, 7) and Season(3, 7) != Season(3, 8)
+}

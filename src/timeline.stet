@@ -1,0 +1,35 @@
+// What one combine did in one day, from the day's first minute on.
+import ./machine { Activity }
+
+pub data Span { activity: Activity, minutes: Size }
+
+// A span starts where the one before it ends, so there can be no gap or overlap.
+pub type Timeline { pub readonly spans: List<Span> = [] }
+pub Timeline is Equal
+
+pub fn Timeline.new() -> Timeline { Timeline {} }
+
+pub spec fn Timeline.minutes(self) -> Int { @spans.sum(span => span.minutes) }
+
+pub fn Timeline.minutes_of(self, activity: Activity) -> Int {
+  @spans.sum(span => if span.activity == activity { span.minutes } else { 0 })
+}
+
+pub fn Timeline.add_minute(edit self, activity: Activity) {
+  claim @minutes() == (old self).minutes() + 1
+
+  last = @spans.size - 1
+  if last >= 0 and @spans[last].activity == activity {
+    @spans[last].minutes += 1
+  } else {
+    @spans.push(Span { activity, minutes: 1 })
+  }
+}
+
+test "a timeline plays back the minutes that it was given" (minutes: List<Activity>) {
+  var timeline = Timeline()
+  for activity in minutes { timeline.add_minute(activity) }
+  expect timeline.spans.flat_map(span => List.filled(span.minutes, span.activity)) == minutes
+  expect timeline.spans.size == minutes.chunks_by(activity => activity).size
+  expect timeline.minutes_of(:dew) == minutes.count(activity => activity is :dew)
+}
