@@ -2,6 +2,7 @@
 import ./grain { Kg }
 import ./timeline { Timeline }
 import ./weather { Weather }
+import ./workshop { Breakdown, Symptom }
 
 // Where the whole crop is.
 pub data Account {
@@ -27,4 +28,6 @@ pub data Report {
   closing: Account,
   cut_by_field: List<Kg>,
   timelines: List<Timeline>,  // one for each combine, up to when cutting ends
+  breakdowns: List<Breakdown>,
+  symptoms: List<Symptom>,
 }

@@ -3,10 +3,11 @@
 import random
 import ./field { FarmCount, draw_fields }
 import ./harvest { Conditions, Harvest }
-import ./machine { Activity, Machine, Stops }
+import ./machine { Activity, Machine, StopCause, Stops }
 import ./report { Account, Report }
 import ./timeline { Timeline }
-import ./weather { Day, Weather, minutes_per_day, season_days }
+import ./weather { Day, Minute, Weather, minutes_per_day, season_days }
+import ./workshop { Breakdown, Workshop, shows }
 import ./yard { Yard }
 
 // The crop and the yard grow with the number of combines, so every size of co-op is about as hard.
@@ -25,6 +26,7 @@ pub type Season {
   pub readonly forecast: List<Weather>,
   pub readonly days_run: Size = 0,
   pub readonly harvest: Harvest,
+  pub readonly workshop: Workshop,
 }
   claim @forecast.size == season_days and @days_run <= season_days
   claim every at, weather in @forecast { weather.day == at + 1 }
@@ -32,12 +34,16 @@ pub type Season {
 pub Season is Equal
 
 pub fn Season.new(farms: FarmCount, seed: u32) -> Season {
+  claim result.days_run == 0 and result.workshop.symptoms.is_empty()
+
   var rng = random.new(seed), forecast = List<Weather>()
   for day in 1..season_days + 1 { forecast.push(Weather.draw(day, edit rng)) }
   (combines, carts) = fleet(farms)
   fields = draw_fields(farms, combines * crop_kg_per_combine, edit rng)
   yard = Yard(combines * bin_kg_per_combine, combines * drying_grams_per_combine)
-  Season { forecast, harvest: Harvest(fields, combines, carts, yard) }
+  harvest = Harvest(fields, combines, carts, yard)
+  workshop = Workshop(harvest.machines(), edit rng)
+  Season { forecast, harvest, workshop }
 }
 
 pub fn Season.is_over(self) -> Bool { @days_run == season_days }
@@ -77,30 +83,58 @@ pub fn Season.run_day(edit self) -> Report {
   claim result.timelines.size == @harvest.combines.size
   claim every timeline in result.timelines { timeline.minutes() == result.weather.cutting_ends }
 
+  // Only a part that the last report warned of can fail, and this report is the next warning.
+  claim every breakdown in result.breakdowns { shows(old @workshop.symptoms, breakdown.part) }
+  claim result.symptoms == @workshop.symptoms
+
   weather = @forecast[@days_run]
   opening = @account()
   stood = @harvest.fields.map(field => field.standing)
-  timelines = work_day(edit @harvest, weather)
+  (timelines, breakdowns) = work_day(edit @harvest, edit @workshop, weather)
+  @workshop.listen(weather.day)
   @days_run += 1
   cut_by_field = List.filled_by(stood.size, at => Size(stood[at] - @harvest.fields[at].standing))
-  Report { weather, opening, closing: @account(), cut_by_field, timelines }
+  Report {
+    weather,
+    opening,
+    closing: @account(),
+    cut_by_field,
+    timelines,
+    breakdowns,
+    symptoms: @workshop.symptoms,
+  }
 }
 
-fn work_day(edit harvest: Harvest, weather: Weather) -> List<Timeline> {
-  claim harvest.crop == old harvest.crop and result.size == harvest.combines.size
-  claim every timeline in result { timeline.minutes() == weather.cutting_ends }
+fn work_day(
+  edit harvest: Harvest,
+  edit workshop: Workshop,
+  weather: Weather,
+) -> (List<Timeline>, List<Breakdown>) {
+  claim harvest.crop == old harvest.crop and result.0.size == harvest.combines.size
+  claim every timeline in result.0 { timeline.minutes() == weather.cutting_ends }
+  claim every breakdown in result.1 { shows(old workshop.symptoms, breakdown.part) }
 
-  var timelines = List.filled(harvest.combines.size, Timeline())
+  var timelines = List.filled(harvest.combines.size, Timeline()), breakdowns = List<Breakdown>()
   for minute in 0..minutes_per_day {
     invariant every timeline in timelines {
       timeline.minutes() == min(minute, weather.cutting_ends)
     }
 
-    work = harvest.run_minute(Conditions { weather, minute, stops: Stops() })
+    work = harvest.run_minute(Conditions { weather, minute, stops: stops_at(minute, breakdowns) })
+    breakdowns += workshop.wear(work.running, minute)
     if minute < weather.cutting_ends { add_minute(edit timelines, work.activities) }
   }
 
-  timelines
+  (timelines, breakdowns)
+}
+
+fn stops_at(minute: Minute, breakdowns: [Breakdown]) -> Stops {
+  var causes = List<(Machine, StopCause)>()
+  for breakdown in breakdowns {
+    if minute < breakdown.to { causes.push((breakdown.part.machine, :breakdown)) }
+  }
+
+  Stops(causes)
 }
 
 fn add_minute(edit timelines: [Timeline], activities: [Activity]) {

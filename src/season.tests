@@ -1,3 +1,5 @@
+import ./parts { Part }
+
 // Sends each combine through its share of the fields, driest first, with the carts spread among
 // them.
 fn Season.assign_sensibly(edit self) {
@@ -48,4 +50,38 @@ test "each day's account carries on from the last, and matches what was cut" {
 
 test "the same seed gives the same season, and another seed doesn't" {
   expect Season(3, 7) == Season(3, 7) and Season(3, 7) != Season(3, 8)
+}
+
+test "when every noise is ignored, parts fail, but only after a report has warned of them" {
+  var failures = 0
+  for seed in 0..10 {
+    var season = Season(3, u32(seed)), warned = List<Part>()
+    season.assign_sensibly()
+    for report in season.run_out() {
+      for breakdown in report.breakdowns { expect warned.has(breakdown.part) }
+      failures += report.breakdowns.size
+      warned = report.symptoms.map(symptom => symptom.part)
+    }
+  }
+
+  expect failures >= 20
+}
+
+test "a combine's timeline shows it broken down for just as long as its repair" {
+  var season = Season(3, 1), seen = 0
+  season.assign_sensibly()
+  for report in season.run_out() {
+    for at, timeline in report.timelines {
+      minutes = timeline.spans.flat_map(span => List.filled(span.minutes, span.activity))
+      for minute, activity in minutes {
+        is_broken = report.breakdowns.any(
+          each => each.part.machine == :combine(at) and each.from <= minute < each.to
+        )
+        expect (activity is :breakdown) == is_broken
+        if is_broken { seen += 1 }
+      }
+    }
+  }
+
+  expect seen > 0
 }

@@ -1,0 +1,43 @@
+// The parts that wear, and what the hotline knows about each.
+import ./machine { Machine }
+
+pub type MachineKind = combine | cart | dryer
+
+// `harmless` is the percentage of these symptoms that never lead to a failure. Otherwise the part
+// fails after `shortest` to `longest` minutes of work. The last three columns are minutes too.
+pub table PartKind | on: MachineKind | symptom: Str | harmless: Size | shortest: Size
+    | longest: Size | inspect: Size | replace: Size | repair: Size {
+  belt    | :combine | "squeals under load"  | 40 | 200 | 1800 | 45 | 45 | 150
+  bearing | :combine | "growls at the rotor" | 20 | 100 | 1400 | 60 | 90 | 360
+  chain   | :combine | "rattles"             | 75 | 300 | 2400 | 60 | 60 | 180
+  knife   | :combine | "knocks"              | 50 | 100 | 1500 | 60 | 45 | 90
+  hub     | :cart    | "hums on the road"    | 45 | 100 | 1000 | 45 | 75 | 300
+  hose    | :cart    | "hisses"              | 55 | 100 | 1200 | 45 | 30 | 90
+  fan     | :dryer   | "shudders"            | 35 | 400 | 4000 | 75 | 90 | 480
+  auger   | :dryer   | "screeches"           | 65 | 400 | 4000 | 60 | 60 | 240
+}
+
+pub data Part { machine: Machine, kind: PartKind }
+
+pub fn kind_of(machine: Machine) -> MachineKind {
+  match machine {
+    :combine(_) => :combine
+    :cart(_) => :cart
+    :dryer => :dryer
+  }
+}
+
+pub fn parts_of(machine: Machine) -> List<Part> {
+  PartKind.all.filter(kind => kind.on == kind_of(machine)).map(kind => Part { machine, kind })
+}
+
+// About how long a machine works in a day.
+pub table usual_minutes(kind: MachineKind) -> Size {
+  :combine => 500
+  :cart    => 350
+  :dryer   => 1200
+}
+
+test "a breakdown always takes longer than a look" {
+  expect PartKind.all.all(kind => kind.repair > kind.inspect and kind.shortest <= kind.longest)
+}
