@@ -2,7 +2,7 @@
 import ./grain { Kg }
 import ./timeline { Timeline }
 import ./weather { Weather }
-import ./workshop { Breakdown, Symptom }
+import ./workshop { Breakdown, Inspection, Symptom }
 
 // Where the whole crop is.
 pub data Account {
@@ -28,6 +28,7 @@ pub data Report {
   closing: Account,
   cut_by_field: List<Kg>,
   timelines: List<Timeline>,  // one for each combine, up to when cutting ends
+  inspections: List<Inspection>,
   breakdowns: List<Breakdown>,
   symptoms: List<Symptom>,
 }

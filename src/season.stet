@@ -4,10 +4,11 @@ import random
 import ./field { FarmCount, draw_fields }
 import ./harvest { Conditions, Harvest }
 import ./machine { Activity, Machine, StopCause, Stops }
+import ./parts { Part }
 import ./report { Account, Report }
 import ./timeline { Timeline }
 import ./weather { Day, Minute, Weather, minutes_per_day, season_days }
-import ./workshop { Breakdown, Workshop, shows }
+import ./workshop { Breakdown, Inspection, Workshop, shows }
 import ./yard { Yard }
 
 // The crop and the yard grow with the number of combines, so every size of co-op is about as hard.
@@ -59,6 +60,10 @@ pub fn Season.assign(edit self, machine: Machine, take route: List<Size>) {
   @harvest.assign(machine, route)
 }
 
+pub fn Season.book(edit self, part: Part) { @workshop.book(part) }
+
+pub fn Season.cancel(edit self, part: Part) { @workshop.cancel(part) }
+
 // The rain takes whatever isn't in the store by the morning after it.
 pub fn Season.account(self) -> Account {
   claim result.adds_up() and result.crop == @harvest.crop and result.stored == @harvest.yard.stored
@@ -87,10 +92,14 @@ pub fn Season.run_day(edit self) -> Report {
   claim every breakdown in result.breakdowns { shows(old @workshop.symptoms, breakdown.part) }
   claim result.symptoms == @workshop.symptoms
 
+  // An inspection is never wasted.
+  claim every breakdown in result.breakdowns { not (old @workshop.booked).has(breakdown.part) }
+
   weather = @forecast[@days_run]
   opening = @account()
   stood = @harvest.fields.map(field => field.standing)
-  (timelines, breakdowns) = work_day(edit @harvest, edit @workshop, weather)
+  inspections = @workshop.inspect()
+  (timelines, breakdowns) = work_day(edit @harvest, edit @workshop, weather, inspections)
   @workshop.listen(weather.day)
   @days_run += 1
   cut_by_field = List.filled_by(stood.size, at => Size(stood[at] - @harvest.fields[at].standing))
@@ -100,6 +109,7 @@ pub fn Season.run_day(edit self) -> Report {
     closing: @account(),
     cut_by_field,
     timelines,
+    inspections,
     breakdowns,
     symptoms: @workshop.symptoms,
   }
@@ -109,6 +119,7 @@ fn work_day(
   edit harvest: Harvest,
   edit workshop: Workshop,
   weather: Weather,
+  inspections: [Inspection],
 ) -> (List<Timeline>, List<Breakdown>) {
   claim harvest.crop == old harvest.crop and result.0.size == harvest.combines.size
   claim every timeline in result.0 { timeline.minutes() == weather.cutting_ends }
@@ -120,7 +131,8 @@ fn work_day(
       timeline.minutes() == min(minute, weather.cutting_ends)
     }
 
-    work = harvest.run_minute(Conditions { weather, minute, stops: stops_at(minute, breakdowns) })
+    stops = stops_at(minute, inspections, breakdowns)
+    work = harvest.run_minute(Conditions { weather, minute, stops })
     breakdowns += workshop.wear(work.running, minute)
     if minute < weather.cutting_ends { add_minute(edit timelines, work.activities) }
   }
@@ -128,8 +140,12 @@ fn work_day(
   (timelines, breakdowns)
 }
 
-fn stops_at(minute: Minute, breakdowns: [Breakdown]) -> Stops {
+fn stops_at(minute: Minute, inspections: [Inspection], breakdowns: [Breakdown]) -> Stops {
   var causes = List<(Machine, StopCause)>()
+  for inspection in inspections {
+    if minute < inspection.to { causes.push((inspection.part.machine, :inspection)) }
+  }
+
   for breakdown in breakdowns {
     if minute < breakdown.to { causes.push((breakdown.part.machine, :breakdown)) }
   }

@@ -11,6 +11,14 @@ pub data Symptom { part: Part, since: Day, loudness: Loudness }
 // A repair that isn't done by the end of the day is finished before the next one starts.
 pub data Breakdown { part: Part, from: Minute, to: Minute }
 
+// The machine stands idle from the start of the day until `to`.
+pub data Inspection { part: Part, from: Minute, to: Minute, was_worn: Bool }
+
+pub type BookingRefusal = no_symptom | mechanic_busy
+
+// There's one mechanic, and this many of the longest jobs still fit in a day.
+pub const max_inspections = 6
+
 // Both count down in minutes of work. `life` is none if the noise is harmless. `seeming_life` sets
 // how loud it is, and is only a rough guide to the truth.
 data Noise { life: Size?, seeming_life: Size }
@@ -26,6 +34,7 @@ data Fitted { part: Part, condition: Condition }
 pub type Workshop {
   fitted: List<Fitted>,
   pub readonly symptoms: List<Symptom> = [],  // as the latest report gave them
+  pub readonly booked: List<Part> = [],       // for the next morning, in order
 }
   claim every each in @fitted {
     if each.condition is :noisy(_, _) { shows(@symptoms, each.part) }
@@ -65,6 +74,55 @@ fn draw_condition(kind: PartKind, edit rng: Rng) -> Condition {
   }
 
   :wearing(quiet_minutes, noise)
+}
+
+// Booking a part twice changes nothing.
+pub fn Workshop.book(edit self, part: Part) {
+  claim @symptoms == old @symptoms
+  claim if succeeds { @booked.has(part) and shows(@symptoms, part) }
+
+  if not shows(@symptoms, part) { fail BookingRefusal.no_symptom }
+  if @booked.has(part) { return }
+  if @booked.size >= max_inspections { fail BookingRefusal.mechanic_busy }
+  @booked.push(part)
+}
+
+pub fn Workshop.cancel(edit self, part: Part) {
+  claim @symptoms == old @symptoms
+
+  @booked.retain(booked => booked != part)
+}
+
+// The mechanic goes through the bookings one at a time. A worn part is replaced, which takes
+// longer, and a harmless noise is silenced.
+pub fn Workshop.inspect(edit self) -> List<Inspection> {
+  claim every symptom in @symptoms {
+    shows(old @symptoms, symptom.part) and not (old @booked).has(symptom.part)
+  }
+
+  booked = replace(edit @booked, [])
+  var inspections = List<Inspection>(), from = 0
+  for part in booked {
+    was_worn = @fitted.any(each => each.part == part and each.condition.will_fail())
+    to = from + part.kind.inspect + if was_worn { part.kind.replace } else { 0 }
+    inspections.push(Inspection { part, from, to, was_worn })
+    from = to
+  }
+
+  @renew(booked)
+  inspections
+}
+
+fn Condition.will_fail(self) -> Bool { self is :noisy(_, noise) and noise.life is not none }
+
+fn Workshop.renew(edit self, parts: [Part]) {
+  claim @symptoms == (old @symptoms).filter(symptom => not parts.has(symptom.part))
+
+  for edit each in @fitted {
+    if parts.has(each.part) { each.condition = :sound }
+  }
+
+  @symptoms.retain(symptom => not parts.has(symptom.part))
 }
 
 // Wears the parts of the machines that ran in this minute, and returns those that failed. Each is

@@ -46,3 +46,48 @@ test "a repair doesn't run into the next day" {
   workshop.listen(1)
   expect workshop.run(:combine(0), 1440) == [Breakdown { part: belt, from: 1440, to: 1440 }]
 }
+
+// Two combines on which every part is noisy. Only the first one's are worn.
+fn all_noisy() -> Workshop {
+  parts = parts_of(:combine(0)) + parts_of(:combine(1))
+  var workshop = Workshop {
+    fitted: parts.map(part => {
+      life: Size? = if part.machine == :combine(0) { 100 } else { none }
+      Fitted { part, condition: :wearing(0, Noise { life, seeming_life: 100 }) }
+    }),
+  }
+
+  workshop.listen(1)
+  workshop
+}
+
+test "the mechanic takes the bookings in order, and a worn part takes longer" {
+  var workshop = all_noisy()
+  harmless = Part { machine: :combine(1), kind: :belt }
+  for part in [harmless, belt, harmless] { workshop.book(part) }
+  expect workshop.inspect() == [
+    Inspection { part: harmless, from: 0, to: 45, was_worn: false },
+    Inspection { part: belt, from: 45, to: 135, was_worn: true },
+  ]
+
+  expect workshop.inspect().is_empty()
+  workshop.listen(2)
+  expect workshop.symptoms.size == 6 and not shows(workshop.symptoms, belt)
+}
+
+test "only a part that has shown a symptom can be booked" {
+  var workshop = with_belt(0, 5)
+  expect workshop.book(belt) fails :no_symptom
+}
+
+test "the mechanic takes six bookings, and canceling one makes room" {
+  var workshop = all_noisy()
+  parts = workshop.symptoms.map(symptom => symptom.part)
+  for part in parts[..6] { workshop.book(part) }
+  expect workshop.book(parts[6]) fails :mechanic_busy
+  workshop.cancel(parts[0])
+  workshop.book(parts[6])
+  expect workshop.booked == parts[1..7]
+}
+
+expect PartKind.all.all(kind => max_inspections * (kind.inspect + kind.replace) <= minutes_per_day)
