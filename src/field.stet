@@ -34,17 +34,23 @@ pub fn Field.new(name: Str, farm: Size, minutes_away: Size, crop: Kg, moisture: 
 // Returns three fields for each farm, with about `total` kilograms among them all.
 pub fn draw_fields(farms: FarmCount, total: Kg, edit rng: Rng) -> List<Field> {
   average = total / (farms * Site.all.size)
-  var fields = List<Field>()
+  var fields = List<Field>(), moistures = spread_moistures(farms * Site.all.size)
+  rng.shuffle(edit moistures)
   for farm in 0..farms {
     for site in Site.all {
       minutes_away = rng.between(site.nearest, site.farthest)
       crop = average * rng.between(80, 120) / 100
-      moisture = rng.between(16, 24)
+      moisture = moistures[fields.size]
       fields.push(Field("{farm_names[farm]}-{site.name}", farm, minutes_away, crop, moisture))
     }
   }
 
   fields
+}
+
+// Every season has the same even spread from 15% to 23%, so that none is won or lost on the draw.
+fn spread_moistures(count: Size) -> List<Moisture> {
+  List.filled_by(count, at => Moisture(15 + 8 * at / (count - 1)))
 }
 
 // A standing crop dries by a point a day.

@@ -7,14 +7,14 @@ pub type MachineKind = combine | cart | dryer
 // fails after `shortest` to `longest` minutes of work. The last three columns are minutes too.
 pub table PartKind | on: MachineKind | symptom: Str | harmless: Size | shortest: Size
     | longest: Size | inspect: Size | replace: Size | repair: Size {
-  belt    | :combine | "squeals under load"  | 40 | 200 | 1800 | 45 | 45 | 150
-  bearing | :combine | "growls at the rotor" | 20 | 100 | 1400 | 60 | 90 | 360
-  chain   | :combine | "rattles"             | 75 | 300 | 2400 | 60 | 60 | 180
-  knife   | :combine | "knocks"              | 50 | 100 | 1500 | 60 | 45 | 90
-  hub     | :cart    | "hums on the road"    | 45 | 100 | 1000 | 45 | 75 | 300
-  hose    | :cart    | "hisses"              | 55 | 100 | 1200 | 45 | 30 | 90
-  fan     | :dryer   | "shudders"            | 35 | 400 | 4000 | 75 | 90 | 480
-  auger   | :dryer   | "screeches"           | 65 | 400 | 4000 | 60 | 60 | 240
+  belt    | :combine | "squeals under load"  | 35 | 100 | 1200 | 45 | 30 | 240
+  bearing | :combine | "growls at the rotor" | 20 | 100 | 1000 | 60 | 75 | 540
+  chain   | :combine | "rattles"             | 75 | 200 | 1600 | 75 | 45 | 300
+  knife   | :combine | "knocks"              | 50 | 100 | 1200 | 75 | 30 | 120
+  hub     | :cart    | "hums on the road"    | 40 | 50  | 700  | 45 | 60 | 480
+  hose    | :cart    | "hisses"              | 60 | 50  | 900  | 60 | 30 | 120
+  fan     | :dryer   | "shudders"            | 30 | 200 | 2800 | 75 | 75 | 720
+  auger   | :dryer   | "screeches"           | 65 | 200 | 2800 | 75 | 45 | 300
 }
 
 pub data Part { machine: Machine, kind: PartKind }

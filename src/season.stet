@@ -12,9 +12,9 @@ import ./workshop { Breakdown, Inspection, Workshop, shows }
 import ./yard { Yard }
 
 // The crop and the yard grow with the number of combines, so every size of co-op is about as hard.
-const crop_kg_per_combine = 800_000
+const crop_kg_per_combine = 900_000
 const bin_kg_per_combine = 50_000
-const drying_grams_per_combine = 4_000
+const drying_grams_per_combine = 4_500
 
 // There are never enough carts to give every combine two.
 table fleet(farms: FarmCount) -> (Size, Size) {

@@ -1,4 +1,5 @@
 import ./parts { Part }
+import ./workshop { Loudness }
 
 // Sends each combine through its share of the fields, driest first, with the carts spread among
 // them.
@@ -84,4 +85,30 @@ test "a combine's timeline shows it broken down for just as long as its repair" 
   }
 
   expect seen > 0
+}
+
+// Returns what's saved in twelve seasons, if a part is inspected whenever it's one of these.
+fn saved_by_inspecting(levels: [Loudness]) -> Int {
+  var saved = 0
+  for seed in 0..12 {
+    var season = Season(3, u32(seed))
+    season.assign_sensibly()
+    while not season.is_over() {
+      worrying = season.workshop.symptoms.filter(symptom => levels.has(symptom.loudness))
+      for symptom in worrying.first_items(6) { season.book(symptom.part) }
+      _ = season.run_day()
+    }
+
+    saved += season.account().stored
+  }
+
+  saved
+}
+
+// If a change to the numbers fails this, the game's main choice has become an obvious one.
+test "choosing which noises can wait beats both ignoring them all and inspecting them all" {
+  set_time_limit(120s)
+  choosing = saved_by_inspecting([:loud])
+  expect 100 * choosing > 101 * saved_by_inspecting([])
+  expect 100 * choosing > 101 * saved_by_inspecting(Loudness.all)
 }

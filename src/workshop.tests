@@ -16,7 +16,7 @@ test "a part outlasts the day that its noise begins, however little life it has"
   expect workshop.run(:combine(0), 1440).is_empty()
   workshop.listen(1)
   expect workshop.symptoms == [Symptom { part: belt, since: 1, loudness: :steady }]
-  expect workshop.run(:combine(0), 1440) == [Breakdown { part: belt, from: 5, to: 155 }]
+  expect workshop.run(:combine(0), 1440) == [Breakdown { part: belt, from: 5, to: 245 }]
   workshop.listen(2)
   expect workshop.symptoms.is_empty()
 }
@@ -67,7 +67,7 @@ test "the mechanic takes the bookings in order, and a worn part takes longer" {
   for part in [harmless, belt, harmless] { workshop.book(part) }
   expect workshop.inspect() == [
     Inspection { part: harmless, from: 0, to: 45, was_worn: false },
-    Inspection { part: belt, from: 45, to: 135, was_worn: true },
+    Inspection { part: belt, from: 45, to: 120, was_worn: true },
   ]
 
   expect workshop.inspect().is_empty()
