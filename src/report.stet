@@ -1,5 +1,6 @@
 // What the players come back to after a day.
 import ./grain { Kg }
+import ./parts { Part }
 import ./timeline { Timeline }
 import ./weather { Weather }
 import ./workshop { Breakdown, Inspection, Symptom }
@@ -22,6 +23,14 @@ pub spec fn Account.adds_up(self) -> Bool {
 
 pub fn Account.spoiled(self) -> Int { @heated + @lost_to_rain }
 
+// `kg` is how much more would have been in the store by morning, with no breakdown. A breakdown
+// can be lucky, as when it spares the dryer a wet load, so that may be negative.
+pub data Cost { working_minutes: Size = 0, kg: Int = 0 }
+
+pub fn Cost.kg_per_hour(self) -> Int? {
+  if @working_minutes == 0 { none } else { @kg * 60 / @working_minutes }
+}
+
 pub data Report {
   weather: Weather,
   opening: Account,
@@ -30,5 +39,7 @@ pub data Report {
   timelines: List<Timeline>,  // one for each combine, up to when cutting ends
   inspections: List<Inspection>,
   breakdowns: List<Breakdown>,
+  cost_by_part: Map<Part, Cost>,  // of each breakdown, had the others still happened
+  total_cost: Cost,
   symptoms: List<Symptom>,
 }

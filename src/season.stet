@@ -2,10 +2,11 @@
 // the seed at the start, so the same seed and the same orders always give the same season.
 import random
 import ./field { FarmCount, draw_fields }
+import ./grain { Kg }
 import ./harvest { Conditions, Harvest }
 import ./machine { Activity, Machine, StopCause, Stops }
 import ./parts { Part }
-import ./report { Account, Report }
+import ./report { Account, Cost, Report }
 import ./timeline { Timeline }
 import ./weather { Day, Minute, Weather, minutes_per_day, season_days }
 import ./workshop { Breakdown, Inspection, Workshop, shows }
@@ -28,6 +29,7 @@ pub type Season {
   pub readonly days_run: Size = 0,
   pub readonly harvest: Harvest,
   pub readonly workshop: Workshop,
+  pub readonly breakdown_cost: Cost = Cost {},
 }
   claim @forecast.size == season_days and @days_run <= season_days
   claim every at, weather in @forecast { weather.day == at + 1 }
@@ -97,22 +99,61 @@ pub fn Season.run_day(edit self) -> Report {
 
   weather = @forecast[@days_run]
   opening = @account()
-  stood = @harvest.fields.map(field => field.standing)
   inspections = @workshop.inspect()
+  morning = Morning { harvest: @harvest, workshop: @workshop, weather, inspections }
   (timelines, breakdowns) = work_day(edit @harvest, edit @workshop, weather, inspections)
   @workshop.listen(weather.day)
   @days_run += 1
-  cut_by_field = List.filled_by(stood.size, at => Size(stood[at] - @harvest.fields[at].standing))
+
+  stored = @harvest.yard.stored
+  total_cost = morning.cost_of(breakdowns, morning.workshop.symptoms.map(each => each.part), stored)
+  @breakdown_cost.working_minutes += total_cost.working_minutes
+  @breakdown_cost.kg += total_cost.kg
   Report {
     weather,
     opening,
     closing: @account(),
-    cut_by_field,
+    cut_by_field: List.filled_by(
+      @harvest.fields.size,
+      at => Size(morning.harvest.fields[at].standing - @harvest.fields[at].standing),
+    ),
     timelines,
     inspections,
     breakdowns,
+    cost_by_part: Map.of(
+      breakdowns,
+      each => (each.part, morning.cost_of([each], [each.part], stored)),
+    ),
+    total_cost,
     symptoms: @workshop.symptoms,
   }
+}
+
+// A day as it stood at the start, so that it can be run again.
+data Morning {
+  harvest: Harvest,
+  workshop: Workshop,
+  weather: Weather,
+  inspections: List<Inspection>,
+}
+
+// Runs the day again with new parts, so that these breakdowns don't happen, and compares it with
+// what was really `stored`.
+fn Morning.cost_of(self, breakdowns: [Breakdown], renewed: [Part], stored: Kg) -> Cost {
+  if breakdowns.is_empty() { return Cost {} }
+  var harvest = copy @harvest, workshop = copy @workshop
+  workshop.renew(renewed)
+  _ = work_day(edit harvest, edit workshop, @weather, @inspections)
+  Cost {
+    working_minutes: breakdowns.sum(breakdown => working_minutes(breakdown, @weather)),
+    kg: harvest.yard.stored - stored,
+  }
+}
+
+// Only the dryer would have worked all night.
+fn working_minutes(breakdown: Breakdown, weather: Weather) -> Int {
+  ends = if breakdown.part.machine is :dryer { minutes_per_day } else { weather.cutting_ends }
+  min(breakdown.to, ends) - min(breakdown.from, ends)
 }
 
 fn work_day(

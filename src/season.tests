@@ -112,3 +112,28 @@ test "choosing which noises can wait beats both ignoring them all and inspecting
   expect 100 * choosing > 101 * saved_by_inspecting([])
   expect 100 * choosing > 101 * saved_by_inspecting(Loudness.all)
 }
+
+test "a day's breakdowns cost what a twin season with new parts stores beyond it" {
+  var season = Season(3, u32(each(0..4))), total = 0
+  season.assign_sensibly()
+  while not season.is_over() {
+    var twin = copy season
+    twin.workshop.renew(season.workshop.symptoms.map(symptom => symptom.part))
+    (report, twins) = (season.run_day(), twin.run_day())
+    expect twins.breakdowns.is_empty() and twins.total_cost == Cost {}
+    expect report.total_cost.kg == twins.closing.stored - report.closing.stored
+    expect report.cost_by_part.keys() == report.breakdowns.map(breakdown => breakdown.part)
+    total += report.total_cost.kg
+  }
+
+  expect season.breakdown_cost.kg == total and total > 0
+}
+
+test "only the hours that a machine would have worked count toward a breakdown's cost" {
+  weather = Weather { day: 1, dew_lifts: 0, cutting_ends: 700 }
+  belt = Breakdown { part: Part { machine: :combine(0), kind: :belt }, from: 640, to: 880 }
+  fan = Breakdown { ..belt, part: Part { machine: :dryer, kind: :fan } }
+  expect working_minutes(belt, weather) == 60 and working_minutes(fan, weather) == 240
+  expect Cost { working_minutes: 90, kg: 27_000 }.kg_per_hour() == 18_000
+  expect Cost {}.kg_per_hour() is none
+}

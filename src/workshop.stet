@@ -115,7 +115,7 @@ pub fn Workshop.inspect(edit self) -> List<Inspection> {
 
 fn Condition.will_fail(self) -> Bool { self is :noisy(_, noise) and noise.life is not none }
 
-fn Workshop.renew(edit self, parts: [Part]) {
+pub fn Workshop.renew(edit self, parts: [Part]) {
   claim @symptoms == (old @symptoms).filter(symptom => not parts.has(symptom.part))
 
   for edit each in @fitted {
