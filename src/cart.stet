@@ -1,4 +1,5 @@
 // A cart shuttles between a field and the yard.
+import server/store
 import ./field { Field }
 import ./grain { Grain, Kg }
 import ./yard { Yard }
@@ -15,7 +16,7 @@ pub type Cart {
 }
   claim @load.kg <= cart_kg
 
-pub Cart is Equal
+pub Cart is Equal, store.Row
 
 pub fn Cart.new() -> Cart { Cart {} }
 

@@ -1,4 +1,5 @@
 // A combine drives to a field, cuts into its tank, and unloads into a cart as it goes.
+import server/store
 import ./field { Field }
 import ./grain { Grain, Kg }
 import ./weather { Minute, Weather }
@@ -19,7 +20,7 @@ pub type Combine {
 }
   claim @tank.kg <= tank_kg
 
-pub Combine is Equal
+pub Combine is Equal, store.Row
 
 pub fn Combine.new() -> Combine { Combine {} }
 

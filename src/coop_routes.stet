@@ -1,24 +1,41 @@
-// The routes for starting a co-op.
+// The routes for starting a co-op and looking at it.
 import error
 import json { Json }
 import server/http { Created, Reply, Request, Response, SignedIn }
 import server/saved_state { Tx }
 import server/verbs { Verbs }
-import ./coop { Coop, CoopName }
+import ./coop { Coop, CoopName, Terms }
 import ./field { FarmCount }
 import ./state { database }
+import ./views { CoopSummary, CoopView }
 
-pub fn add_routes(edit router: http.Router<Text>) { router.write("POST /coops", create) }
+pub fn add_routes(edit router: http.Router<Text>) {
+  router.write("POST /coops", create)
+  router.read("GET /coops", list)
+  router.read("GET /coops/:id", show)
+}
 
-data NewCoop is Json { name: CoopName, farms: FarmCount = 3 }
-data CoopView is Json { id: Text, name: Text }
+data NewCoop is Json { name: CoopName, farms: FarmCount = 3, seed: u32? }
 
 fn create(caller: SignedIn<Text>, request: Request, new: NewCoop) -> Response {
   database.write(request, caller, (state, tx) => {
-    coop = Coop(new.name, new.farms, tx.user_id, member_name(tx))
+    seed = new.seed else u32(Random.below(1 << 32))
+    coop = Coop(Terms { name: new.name, farms: new.farms, seed }, tx.user_id, member_name(tx))
     id = state.add_coop(edit tx, coop)
-    Created(CoopView { id, name: coop.name }).respond()
+    Created(CoopView.of(id, coop)).respond()
   })
+}
+
+data CoopList is Json { coops: List<CoopSummary> }
+
+fn list(caller: SignedIn<Text>, request: Request) -> CoopList {
+  database.read(request, state => {
+    CoopList { coops: state.coops_of(caller).map(((id, coop)) => CoopSummary.of(id, coop)) }
+  })
+}
+
+fn show(caller: SignedIn<Text>, request: Request, id: Str) -> CoopView {
+  database.read(request, state => CoopView.of(id, state.coop(caller, id)))
 }
 
 fn member_name(tx: Tx) -> Text { error.found(tx.members.get(tx.user_id)).name }

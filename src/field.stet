@@ -1,5 +1,6 @@
 // The farms, and the grain that stands in their fields.
 import random { Rng }
+import server/store
 import ./grain { Grain, Kg, Moisture }
 import ./weather { Day, Minute, Weather }
 
@@ -25,7 +26,7 @@ pub type Field {
   first_moisture: Moisture,
 }
 
-pub Field is Equal
+pub Field is Equal, store.Row
 
 pub fn Field.new(name: Str, farm: Size, minutes_away: Size, crop: Kg, moisture: Moisture) -> Field {
   Field { name, farm, minutes_away, crop, standing: crop, first_moisture: moisture }

@@ -1,4 +1,5 @@
 // Grain is counted in whole kilograms of dry matter, so drying it never changes a total.
+import server/store
 
 pub type Kg = Size
 pub type Tons = Decimal(3)
@@ -13,7 +14,7 @@ pub const safe_moisture = 15
 
 // What a tank, a cart or a bin holds. `water_grams` is the water that a dryer has to take out.
 pub type Grain { pub readonly kg: Kg = 0, pub readonly water_grams: Size = 0 }
-pub Grain is Equal
+pub Grain is Equal, store.Row
 
 fn water_grams_per_kg(moisture: Moisture) -> Int { 1000 * moisture / (100 - moisture) }
 

@@ -1,4 +1,5 @@
 // All of a co-op's grain and the machines that move it, a minute at a time.
+import server/store
 import ./cart { Cart }
 import ./combine { Combine }
 import ./field { Field }
@@ -26,7 +27,7 @@ pub type Harvest {
     @crop == old @crop and @combines.size == (old @combines).size
   }
 
-pub Harvest is Equal
+pub Harvest is Equal, store.Row
 
 pub fn Harvest.new(
   take fields: List<Field>,

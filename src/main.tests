@@ -33,6 +33,23 @@ test "a co-op needs a name, and two to six farms" with scenarios {
   })
 }
 
+test "a new co-op shows its fields, machines and forecast, but not its seed" with scenarios {
+  with_server(() => {
+    ann = sign_up("ann")
+    id = ann.post("/coops", `{"name":"Valley","farms":2,"seed":424242}`).text_at("id")
+    coop = ann.get("/coops/{id}")
+    expect coop.int_at("day") == 1 and coop.int_at("fields.size") == 6
+    expect coop.text_at("fields.5.name") == "birch-river"
+    expect coop.text_at("machines.2.name") == "cart-1"
+      and coop.text_at("machines.5.name") == "dryer"
+    expect coop.json_at("grain.standing_tons") == coop.json_at("grain.crop_tons")
+    expect coop.text_at("forecast.0.dew_falls") >= "19:00"
+    expect coop.text_at("forecast.5.rain_starts") <= "18:00"
+    expect not coop.body.contains("seed")
+    expect ann.get("/coops").text_at("coops.0.id") == id
+  })
+}
+
 test "an old session needs the password to delete the account" with scenarios {
   with_server(() => {
     ann = sign_up("ann")
@@ -45,6 +62,7 @@ test "an old session needs the password to delete the account" with scenarios {
 // The tests below find each route by themselves, starting from what this sends.
 fn set_up_customer(name: Str) -> Customer {
   (owner, spare) = (sign_up(name), log_in(name))
+  _ = owner.post("/coops", "\{\"name\":\"{name}\",\"seed\":1}")
   Customer { people: [owner], leavers: [(spare, spare.new_request("POST", "/logout", ""))] }
 }
 

@@ -1,6 +1,7 @@
 // A season is six days of harvest, and the rain comes on the last. All of its luck is drawn from
 // the seed at the start, so the same seed and the same orders always give the same season.
 import random
+import server/store
 import ./field { FarmCount, draw_fields }
 import ./grain { Kg }
 import ./harvest { Conditions, Harvest }
@@ -34,7 +35,7 @@ pub type Season {
   claim @forecast.size == season_days and @days_run <= season_days
   claim every at, weather in @forecast { weather.day == at + 1 }
 
-pub Season is Equal
+pub Season is Equal, store.Row
 
 pub fn Season.new(farms: FarmCount, seed: u32) -> Season {
   claim result.days_run == 0 and result.workshop.symptoms.is_empty()

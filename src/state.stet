@@ -1,6 +1,7 @@
 // The stored data, who may reach it, and the rules that every change to it has to pass. The tables
 // are private, so a route can only get a co-op by saying who is asking.
 import error
+import server/http { SignedIn }
 import server/saved_state { Tx }
 import server/store
 import ./coop { Coop }
@@ -19,6 +20,26 @@ pub type State { coops: store.Table<Text, Coop, store.InMemory, CoopIndexes> = s
 pub State is store.Tables
 
 pub const database = saved_state.Database<State>.new()
+
+// Someone else's co-op gets 404, as if it didn't exist.
+fn State.coop_of(self, member: Str, id: Str) -> Coop {
+  claim if succeeds { result.has_neighbor(member) }
+
+  coop = error.found(@coops.get(id))
+  if not coop.has_neighbor(member) { fail error.not_found() }
+  coop
+}
+
+pub fn State.coop(self, caller: SignedIn<Text>, id: Str) -> Coop {
+  claim if succeeds { result.has_neighbor(caller.id) }
+
+  @coop_of(caller.id, id)
+}
+
+// Returns the caller's co-ops with their ids, the oldest first.
+pub fn State.coops_of(self, caller: SignedIn<Text>) -> List<(Text, Coop)> {
+  @coops.all_with_key(it => it.member, caller.id).to_list()
+}
 
 fn State.check_quota(self, member: Str) {
   if @coops.count_by(it => it.member, member) >= max_coops_per_member {

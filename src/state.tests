@@ -1,11 +1,14 @@
 // These tests break each rule in `State.rules` on purpose. The routes never do, so nothing else
 // would notice if a rule were weakened or removed.
+import ./coop { Terms }
 
-fn anns_coop() -> Coop { Coop("Valley", 2, "ann", "Ann") }
+fn founded_by(member: Str) -> Coop {
+  Coop(Terms { name: "Valley", farms: 2, seed: 1 }, member, member)
+}
 
 fn with_anns_coop() -> State {
   var state = State {}
-  state.coops.insert("valley", anns_coop())
+  state.coops.insert("valley", founded_by("ann"))
   state
 }
 
@@ -23,13 +26,13 @@ test "only a neighbor changes a co-op" {
 
 test "a member is in at most 50 co-ops" {
   var state = State {}, tx = saved_state.fake_tx("ann", Moment.epoch())
-  for _ in 0..50 { _ = state.add_coop(edit tx, anns_coop()) }
-  expect state.add_coop(edit tx, anns_coop()) fails error.Error { status: 409, .. }
+  for _ in 0..50 { _ = state.add_coop(edit tx, founded_by("ann")) }
+  expect state.add_coop(edit tx, founded_by("ann")) fails error.Error { status: 409, .. }
 }
 
 test "a removed member's co-op is deleted, and nobody else's is" {
   var state = with_anns_coop(), tx = saved_state.fake_tx("ann", Moment.epoch())
-  state.coops.insert("ridge", Coop("Ridge", 2, "bo", "Bo"))
+  state.coops.insert("ridge", founded_by("bo"))
   state.remove_member(edit tx, "ann")
   expect state.coops.all().keys() == ["ridge"]
 }

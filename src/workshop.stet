@@ -1,5 +1,6 @@
 // The hidden state of every part: how it wears, starts to make a noise, and fails.
 import random { Rng }
+import server/store
 import ./machine { Machine }
 import ./parts { Part, PartKind, parts_of, usual_minutes }
 import ./weather { Day, Minute, minutes_per_day }
@@ -36,11 +37,12 @@ pub type Workshop {
   pub readonly symptoms: List<Symptom> = [],  // as the latest report gave them
   pub readonly booked: List<Part> = [],       // for the next morning, in order
 }
+  // allow(slow-guard): the largest co-op has 30 parts.
   claim every each in @fitted {
     if each.condition is :noisy(_, _) { shows(@symptoms, each.part) }
   }
 
-pub Workshop is Equal
+pub Workshop is Equal, store.Row
 
 pub fn shows(symptoms: [Symptom], part: Part) -> Bool {
   symptoms.any(symptom => symptom.part == part)

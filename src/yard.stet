@@ -1,4 +1,5 @@
 // The yard has the store, the one dryer, and the bin where damp grain waits for it.
+import server/store
 import ./grain { Grain, Kg }
 
 // An hour in the bin spoils a kilogram of grain for each this many grams of excess water. That's
@@ -14,7 +15,7 @@ pub type Yard {
 }
   claim @bin.kg <= @bin_kg
 
-pub Yard is Equal
+pub Yard is Equal, store.Row
 
 pub fn Yard.new(bin_kg: Kg, drying_grams_per_minute: Size) -> Yard {
   Yard { bin_kg, drying_grams_per_minute }

@@ -1,0 +1,137 @@
+// What players are sent about a co-op. These types are apart from the stored ones, which know how
+// long each part will last.
+import json { Json }
+import ./coop { Coop }
+import ./field { Field, farm_names }
+import ./grain { Tons, tons }
+import ./harvest { Harvest }
+import ./machine { Machine }
+import ./report { Account }
+import ./weather { Day, Weather, clock }
+
+// `day` is the one that's being planned, and is left out once the season is over.
+pub data CoopSummary is Json { id: Text, name: Text, day: Int?, saved_tons: Tons }
+
+pub fn CoopSummary.of(id: Str, coop: Coop) -> CoopSummary {
+  saved_tons = tons(coop.season.account().stored)
+  CoopSummary { id, name: coop.terms.name, day: coop.season.next_day(), saved_tons }
+}
+
+pub data CoopView is Json {
+  id: Text,
+  name: Text,
+  day: Int?,
+  seed: u32?,
+  neighbors: List<NeighborView>,
+  forecast: List<WeatherView>,
+  fields: List<FieldView>,
+  machines: List<MachineView>,
+  grain: AccountView,
+}
+
+pub fn CoopView.of(id: Str, coop: Coop) -> CoopView {
+  // The seed would let a player try the season out ahead of time.
+  claim if result.seed is not none { coop.season.is_over() }
+
+  season = coop.season
+  CoopView {
+    id,
+    name: coop.terms.name,
+    day: season.next_day(),
+    seed: if season.is_over() { coop.terms.seed } else { none },
+    neighbors: coop.neighbors.map(each => NeighborView {
+      name: each.name,
+      farm: farm_names[each.farm],
+    }),
+    forecast: season.forecast[season.days_run..].map(weather => WeatherView.of(weather)),
+    fields: season.harvest.fields.map(field => FieldView.of(field, season.next_day())),
+    machines: season.harvest.machines().map(machine => MachineView.of(machine, season.harvest)),
+    grain: AccountView.of(season.account()),
+  }
+}
+
+pub data NeighborView { name: Text, farm: Text }
+
+pub data WeatherView {
+  day: Int,
+  dew_lifts: Text,
+  dew_falls: Text? = none,
+  rain_starts: Text? = none,
+}
+
+pub fn WeatherView.of(weather: Weather) -> WeatherView {
+  morning = WeatherView { day: weather.day, dew_lifts: clock(weather.dew_lifts) }
+  if weather.brings_rain() {
+    WeatherView { ..morning, rain_starts: clock(weather.cutting_ends) }
+  } else {
+    WeatherView { ..morning, dew_falls: clock(weather.cutting_ends) }
+  }
+}
+
+pub data FieldView {
+  name: Text,
+  minutes_away: Int,
+  moisture_percent: Int?,
+  crop_tons: Tons,
+  uncut_tons: Tons,
+}
+
+fn FieldView.of(field: Field, day: Day?) -> FieldView {
+  FieldView {
+    name: field.name,
+    minutes_away: field.minutes_away,
+    moisture_percent: day.map(next => field.moisture_on(next)),
+    crop_tons: tons(field.crop),
+    uncut_tons: tons(field.standing),
+  }
+}
+
+pub data MachineView { name: Text, fields: List<Text>, holds_tons: Tons }
+
+fn MachineView.of(machine: Machine, harvest: Harvest) -> MachineView {
+  (route, held) = match machine {
+    :combine(at) => (copy harvest.combines[at].route, harvest.combines[at].tank)
+    :cart(at) => (copy harvest.carts[at].route, harvest.carts[at].load)
+    :dryer => (List<Size>(), harvest.yard.bin)
+  }
+
+  fields = route.map(field => harvest.fields[field].name)
+  MachineView { name: machine.label(), fields, holds_tons: tons(held.kg) }
+}
+
+pub data AccountView {
+  crop_tons: Tons,
+  standing_tons: Tons,
+  in_tanks_tons: Tons,
+  in_carts_tons: Tons,
+  at_dryer_tons: Tons,
+  saved_tons: Tons,
+  spoiled_by_heat_tons: Tons,
+  spoiled_by_rain_tons: Tons,
+}
+
+pub fn AccountView.of(account: Account) -> AccountView {
+  claim if account.adds_up() { result.adds_up() }
+
+  AccountView {
+    crop_tons: tons(account.crop),
+    standing_tons: tons(account.standing),
+    in_tanks_tons: tons(account.in_tanks),
+    in_carts_tons: tons(account.in_carts),
+    at_dryer_tons: tons(account.at_dryer),
+    saved_tons: tons(account.stored),
+    spoiled_by_heat_tons: tons(account.heated),
+    spoiled_by_rain_tons: tons(account.lost_to_rain),
+  }
+}
+
+spec fn AccountView.adds_up(self) -> Bool {
+  @crop_tons
+    == @standing_tons
+      + @in_tanks_tons
+      + @in_carts_tons
+      + @at_dryer_tons
+      + @saved_tons
+      + @spoiled_by_heat_tons
+      + @spoiled_by_rain_tons
+}
