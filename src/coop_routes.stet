@@ -1,4 +1,4 @@
-// The routes for starting a co-op and looking at it.
+// The routes for starting a co-op, looking at it, joining it and leaving it.
 import error
 import json { Json }
 import server/http { Created, Reply, Request, Response, SignedIn }
@@ -13,6 +13,9 @@ pub fn add_routes(edit router: http.Router<Text>) {
   router.write("POST /coops", create)
   router.read("GET /coops", list)
   router.read("GET /coops/:id", show)
+  router.read("GET /coops/:id/invitation", show_invitation)
+  router.write("POST /coops/:id/neighbors", join)
+  router.write("DELETE /coops/:id/neighbors/me", leave)
 }
 
 data NewCoop is Json { name: CoopName, farms: FarmCount = 3, seed: u32? }
@@ -20,7 +23,8 @@ data NewCoop is Json { name: CoopName, farms: FarmCount = 3, seed: u32? }
 fn create(caller: SignedIn<Text>, request: Request, new: NewCoop) -> Response {
   database.write(request, caller, (state, tx) => {
     seed = new.seed else u32(Random.below(1 << 32))
-    coop = Coop(Terms { name: new.name, farms: new.farms, seed }, tx.user_id, member_name(tx))
+    terms = Terms { name: new.name, farms: new.farms, seed }
+    coop = Coop(terms, tx.user_id, member_name(tx))
     id = state.add_coop(edit tx, coop)
     Created(CoopView.of(id, coop)).respond()
   })
@@ -36,6 +40,26 @@ fn list(caller: SignedIn<Text>, request: Request) -> CoopList {
 
 fn show(caller: SignedIn<Text>, request: Request, id: Str) -> CoopView {
   database.read(request, state => CoopView.of(id, state.coop(caller, id)))
+}
+
+data Invitation is Json { invitation: Text }
+
+fn show_invitation(caller: SignedIn<Text>, request: Request, id: Str) -> Invitation {
+  database.read(request, state => Invitation { invitation: state.coop(caller, id).invitation })
+}
+
+fn join(caller: SignedIn<Text>, request: Request, id: Str, sent: Invitation) -> Response {
+  database.write(request, caller, (state, tx) => {
+    coop = state.join(tx, id, sent.invitation, member_name(tx))
+    Created(CoopView.of(id, coop)).respond()
+  })
+}
+
+fn leave(caller: SignedIn<Text>, request: Request, id: Str) -> Response {
+  database.write(request, caller, (state, tx) => {
+    state.leave(tx, id)
+    http.empty(204)
+  })
 }
 
 fn member_name(tx: Tx) -> Text { error.found(tx.members.get(tx.user_id)).name }

@@ -1,7 +1,9 @@
 // These tests run the real server on a simulated network, disk and clock.
+import json
+import tasks
 import server/access_test { Customer }
 import server/request_search
-import server/scenarios { TestClient, anonymous, as_user, day, kill, start, wait }
+import server/scenarios { Reply, TestClient, anonymous, as_user, day, kill, start, wait }
 
 fn with_server(scenario: fn()) { scenarios.run(main, scenario) }
 
@@ -9,9 +11,14 @@ fn sign_up(name: Str) -> TestClient {
   as_user(name).with_login(anonymous().post("/join", "name={name}&password={name}+password", :form))
 }
 
-fn log_in(name: Str) -> TestClient {
-  as_user(name)
-    .with_login(anonymous().post("/login", "name={name}&password={name}+password", :form))
+// Returns the path of a new co-op.
+fn found_coop(founder: TestClient, farms: Int = 2) -> Text {
+  body = json.object().put("name", founder.name).put("farms", farms).put("seed", 1).finish()
+  "/coops/{founder.post("/coops", body).text_at("id")}"
+}
+
+fn invite(neighbor: TestClient, coop: Str, newcomer: TestClient) -> Reply {
+  newcomer.post("{coop}/neighbors", neighbor.get("{coop}/invitation").body)
 }
 
 test "a co-op is started once for each idempotency key, even across a crash" with scenarios {
@@ -50,6 +57,45 @@ test "a new co-op shows its fields, machines and forecast, but not its seed" wit
   })
 }
 
+test "a neighbor joins by invitation, and sees nothing before joining or after leaving"
+    with scenarios {
+  with_server(() => {
+    (ann, bo) = (sign_up("ann"), sign_up("bo"))
+    coop = found_coop(ann)
+    expect bo.get(coop).status() == 404 and bo.get("{coop}/invitation").status() == 404
+    expect bo.post("{coop}/neighbors", `{"invitation":""}`).status() == 404
+    expect invite(ann, coop, bo).json_at("neighbors.1.farm") == `"birch"`
+    expect invite(ann, coop, bo).text_at("error") == "joined"
+
+    old_invitation = ann.get("{coop}/invitation").body
+    expect ann.delete("{coop}/neighbors/me").status() == 204
+    expect ann.post("{coop}/neighbors", old_invitation).status() == 404
+    expect ann.get(coop).status() == 404 and ann.get("/coops").int_at("coops.size") == 0
+    expect invite(bo, coop, sign_up("cy")).text_at("neighbors.1.farm") == "alder"
+  })
+}
+
+test "when two newcomers want the last farm, only one gets it" with scenarios {
+  with_server(() => {
+    ann = sign_up("ann")
+    coop = found_coop(ann)
+    newcomers = [sign_up("bo"), sign_up("cy")]
+    statuses =
+      simulate(only: [], () => tasks.map_index(2, i => invite(ann, coop, newcomers[i]).status()))
+    expect statuses.has(201) and statuses.has(409)
+  })
+}
+
+test "a deleted account leaves its co-ops, which carry on" with scenarios {
+  with_server(() => {
+    (ann, bo) = (sign_up("ann"), sign_up("bo"))
+    coop = found_coop(ann)
+    expect invite(ann, coop, bo).status() == 201 and ann.delete("/me").status() == 204
+    wait(1m)
+    expect bo.get(coop).int_at("neighbors.size") == 1
+  })
+}
+
 test "an old session needs the password to delete the account" with scenarios {
   with_server(() => {
     ann = sign_up("ann")
@@ -61,14 +107,20 @@ test "an old session needs the password to delete the account" with scenarios {
 
 // The tests below find each route by themselves, starting from what this sends.
 fn set_up_customer(name: Str) -> Customer {
-  (owner, spare) = (sign_up(name), log_in(name))
-  _ = owner.post("/coops", "\{\"name\":\"{name}\",\"seed\":1}")
-  Customer { people: [owner], leavers: [(spare, spare.new_request("POST", "/logout", ""))] }
+  (first, second, founder) = (sign_up(name), sign_up("{name}2"), sign_up("{name}3"))
+  coop = found_coop(founder, farms: 4)
+  for newcomer in [first, second] { expect invite(founder, coop, newcomer).status() == 201 }
+  Customer {
+    people: [first, second],
+    leavers: [(founder, founder.new_request("DELETE", "{coop}/neighbors/me", ""))],
+  }
 }
 
 test "each route keeps co-ops apart" with scenarios {
   set_time_limit(5m)
-  access_test.run(with_server, set_up_customer)
+  access_test.run(with_server, set_up_customer, [
+    :shared_input("POST /coops/:id/neighbors", "invitation"),
+  ])
 }
 
 test "no sequence of requests breaks a rule" (seed: request_search.Seed) with scenarios {

@@ -55,9 +55,21 @@ pub fn State.add_coop(edit self, edit tx: Tx, take coop: Coop) -> Text {
   id
 }
 
+// A wrong invitation gets 404, as if there were no such co-op.
+pub fn State.join(edit self, tx: Tx, id: Str, invitation: Str, name: Str) -> Coop {
+  claim if succeeds { result.is_invitation(invitation) }
+
+  var coop = error.found(@coops.get(id))
+  if not coop.is_invitation(invitation) { fail error.not_found() }
+  coop.join(tx.user_id, name)
+  @check_quota(tx.user_id)
+  @coops.put(id, coop)
+  coop
+}
+
 // The last neighbor to leave takes the co-op with them.
-fn State.leave(edit self, tx: Tx, id: Str) {
-  var coop = @coops.get(id) else panic("the id came from the table")
+pub fn State.leave(edit self, tx: Tx, id: Str) {
+  var coop = @coop_of(tx.user_id, id)
   coop.leave(tx.user_id)
   if coop.neighbors.is_empty() { @coops.remove(id) } else { @coops.put(id, coop) }
 }
@@ -76,7 +88,11 @@ pub State is saved_state.Stored {
   fn rules(before: State, after: State, edit tx: Tx) {
     State { coops } = after  // A new table won't compile until it's listed here.
 
-    by_neighbor = coops.all_old_rows(before.coops, coop => coop.has_neighbor(tx.user_id))
+    // Someone who is joining is a neighbor afterward, and someone who is leaving was one before.
+    by_neighbor = coops.all_changes(before.coops, (_, was, now) => {
+      was?.has_neighbor(tx.user_id) == true or now?.has_neighbor(tx.user_id) == true
+    })
+
     tx.guard_rule("only a neighbor changes a co-op", by_neighbor)
   }
 }

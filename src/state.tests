@@ -36,3 +36,10 @@ test "a removed member's co-op is deleted, and nobody else's is" {
   state.remove_member(edit tx, "ann")
   expect state.coops.all().keys() == ["ridge"]
 }
+
+test "joining counts toward the 50 co-ops too" {
+  var state = with_anns_coop(), tx = saved_state.fake_tx("bo", Moment.epoch())
+  for _ in 0..50 { _ = state.add_coop(edit tx, founded_by("bo")) }
+  invitation = state.coop_of("ann", "valley").invitation
+  expect state.join(tx, "valley", invitation, "bo") fails error.Error { status: 409, .. }
+}
