@@ -4,7 +4,8 @@ import error
 import sha256
 import server/store
 import ./field { FarmCount }
-import ./season { Season }
+import ./season { Order, Season }
+import ./weather { Day }
 
 pub type CoopName = Text where 1 <= it.char_count() <= 80
 
@@ -19,6 +20,7 @@ pub type Coop {
   pub readonly invitation: Text,
   pub readonly neighbors: List<Neighbor>,
   pub readonly season: Season,
+  pub readonly revision: Size = 1,  // counts the versions of the plan
 }
 
 pub Coop is Equal, store.Row
@@ -59,4 +61,21 @@ pub fn Coop.join(edit self, member: Str, name: Str) {
 pub fn Coop.leave(edit self, member: Str) {
   @neighbors.retain(neighbor => neighbor.member != member)
   @invitation = new_invitation()
+}
+
+// Every order names its day, so that a late one isn't carried out on the day after.
+fn Coop.check_planning(self, day: Day) {
+  if @season.next_day() != day {
+    fail error.conflict("That isn't the day that's being planned.", code: "wrong_day")
+  }
+}
+
+// Makes a change to the orders for `day`.
+pub fn Coop.change_plan(edit self, day: Day, order: Order) {
+  @check_planning(day)
+  var season = copy @season
+  season.obey(order)
+  if season == @season { return }
+  @season = season
+  @revision += 1
 }

@@ -52,14 +52,24 @@ pub fn Harvest.machines(self) -> List<Machine> {
     + [Machine.dryer]
 }
 
+pub fn Harvest.find_machine(self, name: Str) -> Machine? {
+  @machines().first_where(machine => machine.label() == name)
+}
+
+pub fn Harvest.find_field(self, name: Str) -> Size? {
+  @fields.find_where(field => field.name == name)
+}
+
+pub type RouteRefusal = dryer_stays | no_such_field | field_repeated
+
 // Gives a combine or a cart its fields. It keeps them until it's given others.
 pub fn Harvest.assign(edit self, machine: Machine, take route: List<Size>) {
-  require machine is not :dryer and route.all(field => field < @fields.size)
-
+  if route.any(field => field >= @fields.size) { fail RouteRefusal.no_such_field }
+  if Set.of(route).size < route.size { fail RouteRefusal.field_repeated }
   match machine {
     :combine(at) => @combines[at].route = route
     :cart(at) => @carts[at].route = route
-    :dryer => panic("the dryer stays in the yard")
+    :dryer => fail RouteRefusal.dryer_stays
   }
 }
 

@@ -105,7 +105,8 @@ test "whatever the orders, grain only leaves a tank for a cart in the same field
   hauls: [[Pick; 2]; 2],
   stopped: Pick,
 ) {
-  routes = [first, second, hauls[0], hauls[1]].map(route => route.map(field => Size(field)))
+  routes =
+    [first, second, hauls[0], hauls[1]].map(route => Set.of(route.map(field => Size(field))).keys())
   var harvest = harvest_with(copy routes[..2], copy routes[2..])
   for minute in 0..300 {
     before = copy harvest

@@ -96,6 +96,39 @@ test "a deleted account leaves its co-ops, which carry on" with scenarios {
   })
 }
 
+test "any neighbor may send a machine to its fields, and each real change is a new revision"
+    with scenarios {
+  with_server(() => {
+    (ann, bo) = (sign_up("ann"), sign_up("bo"))
+    coop = found_coop(ann)
+    (cart, fields) = ("{coop}/days/1/machines/cart-2", `{"fields":["birch-hill","alder-home"]}`)
+    expect bo.put(cart, fields).status() == 404
+    expect invite(ann, coop, bo).int_at("revision") == 1
+    for neighbor in [bo, ann] { expect neighbor.put(cart, fields).int_at("revision") == 2 }
+    expect ann.get(coop).json_at("machines.3.fields") == `["birch-hill","alder-home"]`
+    expect ann.put(cart, `{"fields":[]}`).int_at("machines.3.fields.size") == 0
+  })
+}
+
+test "an order that can't be carried out is refused, and changes nothing" with scenarios {
+  with_server(() => {
+    ann = sign_up("ann")
+    coop = found_coop(ann)
+    for (path, body, code) in [
+      ("1/machines/combine-3", `{"fields":[]}`, "not_found"),
+      ("7/machines/combine-1", `{"fields":[]}`, "not_found"),
+      ("2/machines/combine-1", `{"fields":[]}`, "wrong_day"),
+      ("1/machines/dryer", `{"fields":[]}`, "dryer_stays"),
+      ("1/machines/combine-1", `{"fields":["cedar-home"]}`, "no_such_field"),
+      ("1/machines/combine-1", `{"fields":["alder-home","alder-home"]}`, "field_repeated"),
+    ] {
+      expect ann.put("{coop}/days/{path}", body).text_at("error") == code
+    }
+
+    expect ann.get(coop).int_at("revision") == 1
+  })
+}
+
 test "an old session needs the password to delete the account" with scenarios {
   with_server(() => {
     ann = sign_up("ann")
@@ -110,6 +143,8 @@ fn set_up_customer(name: Str) -> Customer {
   (first, second, founder) = (sign_up(name), sign_up("{name}2"), sign_up("{name}3"))
   coop = found_coop(founder, farms: 4)
   for newcomer in [first, second] { expect invite(founder, coop, newcomer).status() == 201 }
+  fields = `{"fields":["alder-home","birch-home"]}`
+  expect first.put("{coop}/days/1/machines/combine-1", fields).status() == 200
   Customer {
     people: [first, second],
     leavers: [(founder, founder.new_request("DELETE", "{coop}/neighbors/me", ""))],

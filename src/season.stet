@@ -57,15 +57,17 @@ pub fn Season.next_day(self) -> Day? {
   if @is_over() { none } else { @days_run + 1 }
 }
 
-pub fn Season.assign(edit self, machine: Machine, take route: List<Size>) {
-  require machine is not :dryer and route.all(field => field < @harvest.fields.size)
+pub type Order = assign(machine: Machine, route: List<Size>) | book(Part) | cancel(Part)
 
-  @harvest.assign(machine, route)
+pub fn Season.obey(edit self, order: Order) {
+  claim @days_run == old @days_run and @workshop.symptoms == old @workshop.symptoms
+
+  match order {
+    :assign(machine, route) => @harvest.assign(machine, route)
+    :book(part) => @workshop.book(part)
+    :cancel(part) => @workshop.cancel(part)
+  }
 }
-
-pub fn Season.book(edit self, part: Part) { @workshop.book(part) }
-
-pub fn Season.cancel(edit self, part: Part) { @workshop.cancel(part) }
 
 // The rain takes whatever isn't in the store by the morning after it.
 pub fn Season.account(self) -> Account {

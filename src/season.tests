@@ -16,7 +16,7 @@ fn Season.assign_sensibly(edit self) {
 
     var route = List<Size>()
     for at in number..fields.size by combines { route.push(driest_first[at]) }
-    @assign(machine, route + driest_first.reversed().filter(field => not route.has(field)))
+    @obey(:assign(machine, route + driest_first.reversed().filter(field => not route.has(field))))
   }
 }
 
@@ -95,7 +95,7 @@ fn saved_by_inspecting(levels: [Loudness]) -> Int {
     season.assign_sensibly()
     while not season.is_over() {
       worrying = season.workshop.symptoms.filter(symptom => levels.has(symptom.loudness))
-      for symptom in worrying.first_items(6) { season.book(symptom.part) }
+      for symptom in worrying.first_items(6) { season.obey(:book(symptom.part)) }
       _ = season.run_day()
     }
 

@@ -55,6 +55,19 @@ pub fn State.add_coop(edit self, edit tx: Tx, take coop: Coop) -> Text {
   id
 }
 
+// Edits one of the caller's co-ops, and returns it as it is afterward.
+pub fn State.change_coop(
+  edit self,
+  tx: Tx,
+  id: Str,
+  change: fn(edit Coop) fails error.Error,
+) -> Coop {
+  var coop = @coop_of(tx.user_id, id)
+  change(edit coop)
+  @coops.put(id, coop)
+  coop
+}
+
 // A wrong invitation gets 404, as if there were no such co-op.
 pub fn State.join(edit self, tx: Tx, id: Str, invitation: Str, name: Str) -> Coop {
   claim if succeeds { result.is_invitation(invitation) }

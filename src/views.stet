@@ -21,6 +21,7 @@ pub data CoopView is Json {
   id: Text,
   name: Text,
   day: Int?,
+  revision: Int,
   seed: u32?,
   neighbors: List<NeighborView>,
   forecast: List<WeatherView>,
@@ -38,6 +39,7 @@ pub fn CoopView.of(id: Str, coop: Coop) -> CoopView {
     id,
     name: coop.terms.name,
     day: season.next_day(),
+    revision: coop.revision,
     seed: if season.is_over() { coop.terms.seed } else { none },
     neighbors: coop.neighbors.map(each => NeighborView {
       name: each.name,

@@ -1,0 +1,71 @@
+// The routes for planning a day.
+import error
+import json { Json }
+import server/http { Request, Response, SignedIn }
+import server/verbs { Verbs }
+import ./coop { Coop }
+import ./harvest { RouteRefusal }
+import ./season { Order }
+import ./state { database }
+import ./views { CoopView }
+import ./weather { Day }
+import ./workshop { BookingRefusal }
+
+pub fn add_routes(edit router: http.Router<Text>) {
+  router.write("PUT /coops/:id/days/:day/machines/:machine", assign)
+}
+
+data Assignment is Json { fields: List<Text> }
+
+fn assign(
+  caller: SignedIn<Text>,
+  request: Request,
+  id: Str,
+  day: Day,
+  machine: Str,
+  sent: Assignment,
+) -> Response {
+  change_coop(caller, request, id, coop => {
+    harvest = coop.season.harvest
+    assigned = error.found(harvest.find_machine(machine))
+    route = sent.fields.map(name => harvest.find_field(name) else fail route_error(:no_such_field))
+    give_order(edit coop, day, :assign(assigned, route))
+  })
+}
+
+// Every change to a plan responds with the whole co-op, so a player sees the others' orders too.
+fn change_coop(
+  caller: SignedIn<Text>,
+  request: Request,
+  id: Str,
+  change: fn(edit Coop) fails error.Error,
+) -> Response {
+  database.write(request, caller, (state, tx) => {
+    http.json_of(200, CoopView.of(id, state.change_coop(tx, id, change)))
+  })
+}
+
+fn give_order(edit coop: Coop, day: Day, order: Order) {
+  coop.change_plan(day, order) catch e {
+    fail match e {
+      RouteRefusal(why) => route_error(why)
+      BookingRefusal(why) => booking_error(why)
+      error.Error(other) => other
+    }
+  }
+}
+
+fn route_error(why: RouteRefusal) -> error.Error {
+  match why {
+    :dryer_stays => error.bad_request("The dryer stays in the yard.", code: "dryer_stays")
+    :no_such_field => error.bad_request("This co-op has no such field.", code: "no_such_field")
+    :field_repeated => error.bad_request("A field is listed twice.", code: "field_repeated")
+  }
+}
+
+fn booking_error(why: BookingRefusal) -> error.Error {
+  match why {
+    :no_symptom => error.conflict("That part has no symptom.", code: "no_symptom")
+    :mechanic_busy => error.conflict("The mechanic's day is full.", code: "mechanic_busy")
+  }
+}
