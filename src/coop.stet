@@ -1,39 +1,67 @@
-// A co-op is one game: a few neighbors, and the season that they play together.
+// A co-op is one game: a few neighbors, the season that they play together, and the evenings on
+// which they plan it.
 import codec
 import error
 import sha256
 import server/store
 import ./field { FarmCount }
+import ./report { Report }
 import ./season { Order, Season }
 import ./weather { Day }
 
 pub type CoopName = Text where 1 <= it.char_count() <= 80
-
-// `member` is an account's id, and `farm` counts from 0.
-pub data Neighbor { member: Text, name: Text, farm: Size }
+pub type EveningMinutes = Int where 1 <= it <= 30 * 24 * 60
 
 // What's fixed when a co-op is founded. Players only see the seed once the season is over.
-pub data Terms { name: CoopName, farms: FarmCount, seed: u32 }
+pub data Terms { name: CoopName, farms: FarmCount, seed: u32, evening_minutes: EveningMinutes }
+
+// `member` is an account's id, `farm` counts from 0, and `agreed_to` is a revision of the plan.
+pub data Neighbor { member: Text, name: Text, farm: Size, agreed_to: Size? = none }
+
+// Once a plan is `agreed`, it stays fixed even if the machine's clock is set back.
+pub type Evening = open(until: Moment) | agreed(at: Moment) | over
 
 pub type Coop {
   pub readonly terms: Terms,
   pub readonly invitation: Text,
   pub readonly neighbors: List<Neighbor>,
   pub readonly season: Season,
+  pub readonly evening: Evening,
   pub readonly revision: Size = 1,  // counts the versions of the plan
 }
+  // An evening only ends early if every neighbor has agreed to the plan, and nobody's agreement
+  // carries over to another plan.
+  claim every method {
+    if @evening is :agreed(_) and old @evening is not :agreed(_) {
+      every neighbor in @neighbors { neighbor.agreed_to == @revision }
+    }
+  }
+  claim every method {
+    @revision > old @revision or (@revision == old @revision and @season == old @season)
+  }
+  claim every method except [run_day] {
+    if old @evening is :open(until) {
+      @evening is :agreed(_) or @evening == :open(until)
+    } else {
+      @evening == old @evening and @season == old @season
+    }
+  }
 
 pub Coop is Equal, store.Row
 
-pub fn Coop.new(take terms: Terms, member: Str, member_name: Str) -> Coop {
+pub fn Coop.new(take terms: Terms, member: Str, member_name: Str, now: Moment) -> Coop {
   season = Season(terms.farms, terms.seed)
+  evening = terms.new_evening(now)
   Coop {
     terms,
     invitation: new_invitation(),
     neighbors: [Neighbor { member, name: member_name, farm: 0 }],
     season,
+    evening,
   }
 }
+
+fn Terms.new_evening(self, now: Moment) -> Evening { :open(now + 1m * @evening_minutes) }
 
 fn new_invitation() -> Text { codec.hex(Random.bytes(16)) }
 
@@ -58,24 +86,71 @@ pub fn Coop.join(edit self, member: Str, name: Str) {
 
 // The farm's fields stay in the co-op, and a newcomer may take it over. The invitation changes,
 // so that whoever left has to be asked back.
-pub fn Coop.leave(edit self, member: Str) {
+pub fn Coop.leave(edit self, member: Str, now: Moment) {
   @neighbors.retain(neighbor => neighbor.member != member)
   @invitation = new_invitation()
+  @close_if_agreed(now)
 }
 
-// Every order names its day, so that a late one isn't carried out on the day after.
-fn Coop.check_planning(self, day: Day) {
-  if @season.next_day() != day {
-    fail error.conflict("That isn't the day that's being planned.", code: "wrong_day")
+// When the next day is to run.
+pub fn Coop.runs_at(self) -> Moment? {
+  match @evening {
+    :open(time) | :agreed(time) => time
+    :over => none
   }
 }
 
-// Makes a change to the orders for `day`.
-pub fn Coop.change_plan(edit self, day: Day, order: Order) {
-  @check_planning(day)
+pub fn Coop.is_open(self, now: Moment) -> Bool { @evening is :open(until) and now < until }
+
+// Every order names its day, so that a late one isn't carried out on the day after.
+fn Coop.check_planning(self, day: Day, now: Moment) {
+  if @season.next_day() != day {
+    fail error.conflict("That isn't the day that's being planned.", code: "wrong_day")
+  }
+
+  if not @is_open(now) {
+    fail error.conflict("The day is under way.", code: "evening_over")
+  }
+}
+
+pub fn Coop.change_plan(edit self, day: Day, order: Order, now: Moment) {
+  @check_planning(day, now)
   var season = copy @season
   season.obey(order)
   if season == @season { return }
   @season = season
   @revision += 1
+}
+
+pub fn Coop.is_ready(self, neighbor: Neighbor) -> Bool { neighbor.agreed_to == @revision }
+
+// `revision` is the plan that the member was looking at.
+pub fn Coop.agree(edit self, member: Str, day: Day, revision: Int, now: Moment) {
+  claim if succeeds { revision == @revision }
+  claim every neighbor in @neighbors { neighbor.member == member or (old @neighbors).has(neighbor) }
+
+  @check_planning(day, now)
+  if revision != @revision {
+    fail error.conflict("The plan has changed. Look at it again.", code: "plan_changed")
+  }
+
+  for edit neighbor in @neighbors {
+    if neighbor.member == member { neighbor.agreed_to = @revision }
+  }
+
+  @close_if_agreed(now)
+}
+
+fn Coop.close_if_agreed(edit self, now: Moment) {
+  if @is_open(now) and @neighbors.all(neighbor => @is_ready(neighbor)) { @evening = :agreed(now) }
+}
+
+// The next evening counts from now, so that an outage doesn't cost the players their turns.
+pub fn Coop.run_day(edit self, now: Moment) -> Report {
+  require not @is_open(now) and not @season.is_over()
+
+  report = @season.run_day()
+  @revision += 1
+  @evening = if @season.is_over() { :over } else { @terms.new_evening(now) }
+  report
 }

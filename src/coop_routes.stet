@@ -4,7 +4,7 @@ import json { Json }
 import server/http { Created, Reply, Request, Response, SignedIn }
 import server/saved_state { Tx }
 import server/verbs { Verbs }
-import ./coop { Coop, CoopName, Terms }
+import ./coop { Coop, CoopName, EveningMinutes, Terms }
 import ./field { FarmCount }
 import ./state { database }
 import ./views { CoopSummary, CoopView }
@@ -18,13 +18,18 @@ pub fn add_routes(edit router: http.Router<Text>) {
   router.write("DELETE /coops/:id/neighbors/me", leave)
 }
 
-data NewCoop is Json { name: CoopName, farms: FarmCount = 3, seed: u32? }
+data NewCoop is Json {
+  name: CoopName,
+  farms: FarmCount = 3,
+  evening_minutes: EveningMinutes = 24 * 60,
+  seed: u32?,
+}
 
 fn create(caller: SignedIn<Text>, request: Request, new: NewCoop) -> Response {
   database.write(request, caller, (state, tx) => {
     seed = new.seed else u32(Random.below(1 << 32))
-    terms = Terms { name: new.name, farms: new.farms, seed }
-    coop = Coop(terms, tx.user_id, member_name(tx))
+    terms = Terms { name: new.name, farms: new.farms, seed, evening_minutes: new.evening_minutes }
+    coop = Coop(terms, tx.user_id, member_name(tx), tx.now)
     id = state.add_coop(edit tx, coop)
     Created(CoopView.of(id, coop)).respond()
   })

@@ -1,18 +1,21 @@
-// The routes for planning a day.
+// The routes for planning a day, and the task that runs it.
 import error
 import json { Json }
 import server/http { Request, Response, SignedIn }
+import server/saved_state { Tx }
 import server/verbs { Verbs }
 import ./coop { Coop }
 import ./harvest { RouteRefusal }
 import ./season { Order }
-import ./state { database }
+import ./state { database, run_days }
 import ./views { CoopView }
 import ./weather { Day }
 import ./workshop { BookingRefusal }
 
 pub fn add_routes(edit router: http.Router<Text>) {
   router.write("PUT /coops/:id/days/:day/machines/:machine", assign)
+  router.write("PUT /coops/:id/days/:day/ready", agree)
+  router.background(() => run_days())
 }
 
 data Assignment is Json { fields: List<Text> }
@@ -25,12 +28,18 @@ fn assign(
   machine: Str,
   sent: Assignment,
 ) -> Response {
-  change_coop(caller, request, id, coop => {
+  change_coop(caller, request, id, (coop, tx) => {
     harvest = coop.season.harvest
     assigned = error.found(harvest.find_machine(machine))
     route = sent.fields.map(name => harvest.find_field(name) else fail route_error(:no_such_field))
-    give_order(edit coop, day, :assign(assigned, route))
+    give_order(edit coop, day, :assign(assigned, route), tx)
   })
+}
+
+data Agreement is Json { revision: Int }
+
+fn agree(caller: SignedIn<Text>, request: Request, id: Str, day: Day, sent: Agreement) -> Response {
+  change_coop(caller, request, id, (coop, tx) => coop.agree(tx.user_id, day, sent.revision, tx.now))
 }
 
 // Every change to a plan responds with the whole co-op, so a player sees the others' orders too.
@@ -38,15 +47,15 @@ fn change_coop(
   caller: SignedIn<Text>,
   request: Request,
   id: Str,
-  change: fn(edit Coop) fails error.Error,
+  change: fn(edit Coop, Tx) fails error.Error,
 ) -> Response {
   database.write(request, caller, (state, tx) => {
-    http.json_of(200, CoopView.of(id, state.change_coop(tx, id, change)))
+    http.json_of(200, CoopView.of(id, state.change_coop(tx, id, coop => change(edit coop, tx))))
   })
 }
 
-fn give_order(edit coop: Coop, day: Day, order: Order) {
-  coop.change_plan(day, order) catch e {
+fn give_order(edit coop: Coop, day: Day, order: Order, tx: Tx) {
+  coop.change_plan(day, order, tx.now) catch e {
     fail match e {
       RouteRefusal(why) => route_error(why)
       BookingRefusal(why) => booking_error(why)

@@ -21,6 +21,18 @@ fn invite(neighbor: TestClient, coop: Str, newcomer: TestClient) -> Reply {
   newcomer.post("{coop}/neighbors", neighbor.get("{coop}/invitation").body)
 }
 
+// Agrees to the plan as it is now.
+fn agree(neighbor: TestClient, coop: Str) -> Reply {
+  seen = neighbor.get(coop)
+  body = json.object().put("revision", seen.int_at("revision")).finish()
+  neighbor.put("{coop}/days/{seen.int_at("day")}/ready", body)
+}
+
+fn day_soon(neighbor: TestClient, coop: Str) -> Int {
+  wait(2s)
+  neighbor.get(coop).int_at("day")
+}
+
 test "a co-op is started once for each idempotency key, even across a crash" with scenarios {
   with_server(() => {
     ann = sign_up("ann").with_header("idempotency-key", "k")
@@ -129,6 +141,84 @@ test "an order that can't be carried out is refused, and changes nothing" with s
   })
 }
 
+test "a day runs early only once everyone has agreed to the same plan" with scenarios {
+  with_server(() => {
+    (ann, bo) = (sign_up("ann"), sign_up("bo"))
+    coop = found_coop(ann)
+    _ = invite(ann, coop, bo)
+    expect agree(ann, coop).json_at("neighbors.0.is_ready") == "true"
+    changed = bo.put("{coop}/days/1/machines/cart-1", `{"fields":["alder-home"]}`)
+    expect changed.json_at("neighbors.0.is_ready") == "false"
+    expect agree(bo, coop).status() == 200
+    expect ann.put("{coop}/days/1/ready", `{"revision":1}`).text_at("error") == "plan_changed"
+    expect day_soon(ann, coop) == 1
+
+    expect agree(ann, coop).status() == 200 and day_soon(ann, coop) == 2
+    expect bo.put("{coop}/days/1/machines/cart-1", `{"fields":[]}`).text_at("error") == "wrong_day"
+
+    // Yesterday's agreement doesn't count today, and nobody waits for a neighbor who has left.
+    expect agree(ann, coop).status() == 200 and day_soon(ann, coop) == 2
+    expect bo.delete("{coop}/neighbors/me").status() == 204 and day_soon(ann, coop) == 3
+  })
+}
+
+test "an order that races the last agreement is either refused or holds the day back"
+    with scenarios {
+  with_server(() => {
+    (ann, bo) = (sign_up("ann"), sign_up("bo"))
+    coop = found_coop(ann)
+    _ = invite(ann, coop, bo)
+    _ = agree(bo, coop)
+    calls = [
+      ann.new_request("PUT", "{coop}/days/1/ready", `{"revision":1}`),
+      bo.new_request("PUT", "{coop}/days/1/machines/cart-1", `{"fields":["alder-home"]}`),
+    ]
+
+    statuses = simulate(only: [], () => tasks.map_index(2, i => calls[i].send().status()))
+    outcome = (statuses[0], statuses[1], day_soon(ann, coop))
+    expect outcome == (200, 409, 2) or outcome == (409, 200, 1)
+  })
+}
+
+test "a day runs when its evening is up, and an outage only costs one evening" with scenarios {
+  with_server(() => {
+    ann = sign_up("ann")
+    coop = "/coops/{ann.post("/coops", `{"name":"V","evening_minutes":10}`).text_at("id")}"
+    wait(9m)
+    expect day_soon(ann, coop) == 1
+    wait(1m)
+    expect day_soon(ann, coop) == 2
+
+    kill()
+    wait(3h)
+    start([])
+    expect day_soon(ann, coop) == 3
+    wait(1h)
+    over = ann.get(coop)
+    expect over.json_at("grain.spoiled_by_rain_tons") == over.json_at("grain.crop_tons")
+    expect over.int_at("seed") >= 0 and not over.body.contains("runs_at")
+    expect ann.put("{coop}/days/6/machines/cart-1", `{"fields":[]}`).status() == 409
+  })
+}
+
+test "whatever fails, an agreed day runs exactly once" with scenarios {
+  with_server(() => {
+    ann = sign_up("ann")
+    coop = found_coop(ann)
+    ready = ann.new_request("PUT", "{coop}/days/1/ready", `{"revision":1}`)
+    reply = simulate(() => {
+      sent = ready.send()
+      wait(2s)
+      sent
+    })
+
+    // A client that got no reply tries again.
+    if reply.end is not :status(200) { _ = ready.send() }
+    wait(2m)
+    expect ann.get(coop).int_at("day") == 2
+  })
+}
+
 test "an old session needs the password to delete the account" with scenarios {
   with_server(() => {
     ann = sign_up("ann")
@@ -145,6 +235,10 @@ fn set_up_customer(name: Str) -> Customer {
   for newcomer in [first, second] { expect invite(founder, coop, newcomer).status() == 201 }
   fields = `{"fields":["alder-home","birch-home"]}`
   expect first.put("{coop}/days/1/machines/combine-1", fields).status() == 200
+  for neighbor in [first, second, founder] { expect agree(neighbor, coop).status() == 200 }
+  expect day_soon(first, coop) == 2
+  expect first.put("{coop}/days/2/machines/cart-1", fields).status() == 200
+  expect agree(first, coop).status() == 200
   Customer {
     people: [first, second],
     leavers: [(founder, founder.new_request("DELETE", "{coop}/neighbors/me", ""))],

@@ -2,21 +2,29 @@
 // are private, so a route can only get a co-op by saying who is asking.
 import error
 import server/http { SignedIn }
+import server/jobs
 import server/saved_state { Tx }
 import server/store
 import ./coop { Coop }
+import ./report { Report }
+import ./workshop { shows }
 
 const max_coops_per_member = 50
 
-data CoopIndexes { member: store.Index<Text> }
+data CoopIndexes { member: store.Index<Text>, runs_at: store.Due }
 
 CoopIndexes is store.Indexes<Text, Coop> {
   fn add_keys(edit self, _id: Text, coop: Coop) {
     for neighbor in coop.neighbors { @member.add(neighbor.member) }
+    @runs_at.add(coop.runs_at())
   }
 }
 
-pub type State { coops: store.Table<Text, Coop, store.InMemory, CoopIndexes> = store.Table() }
+pub type State {
+  coops: store.Table<Text, Coop, store.InMemory, CoopIndexes> = store.Table(),
+  reports: store.Table<(Text, Int), Report> = store.Table(),  // by co-op and day
+}
+
 pub State is store.Tables
 
 pub const database = saved_state.Database<State>.new()
@@ -83,13 +91,30 @@ pub fn State.join(edit self, tx: Tx, id: Str, invitation: Str, name: Str) -> Coo
 // The last neighbor to leave takes the co-op with them.
 pub fn State.leave(edit self, tx: Tx, id: Str) {
   var coop = @coop_of(tx.user_id, id)
-  coop.leave(tx.user_id)
-  if coop.neighbors.is_empty() { @coops.remove(id) } else { @coops.put(id, coop) }
+  coop.leave(tx.user_id, tx.now)
+  if coop.neighbors.is_empty() {
+    @coops.remove(id)
+    _ = @reports.remove_range(:under(id))
+  } else {
+    @coops.put(id, coop)
+  }
+}
+
+// Runs each co-op's next day when its evening ends, until the server stops.
+pub fn run_days() {
+  jobs.when_due(database, state => state.coops.times(it => it.runs_at), run_day)
+}
+
+fn run_day(edit state: State, edit tx: Tx, id: Str) {
+  var coop = state.coops.get(id) else panic("a co-op that's due is there")
+  report = coop.run_day(tx.now)
+  state.reports.insert((id, report.weather.day), report)
+  state.coops.put(id, coop)
 }
 
 // The library calls this as the member whose account was deleted.
 pub fn State.remove_member(edit self, edit tx: Tx, _member_id: Str) {
-  State { coops: _ } = self  // A new table won't compile until it's listed here.
+  State { coops: _, reports: _ } = self  // A new table won't compile until it's listed here.
   for id in @coops.all_with_key(it => it.member, tx.user_id).keys() { @leave(tx, id) }
 }
 
@@ -99,13 +124,41 @@ pub State is saved_state.Stored {
   // This runs after every change, whichever route or job made it. If a rule is broken, nothing is
   // saved.
   fn rules(before: State, after: State, edit tx: Tx) {
-    State { coops } = after  // A new table won't compile until it's listed here.
+    State { coops, reports } = after  // A new table won't compile until it's listed here.
 
     // Someone who is joining is a neighbor afterward, and someone who is leaving was one before.
     by_neighbor = coops.all_changes(before.coops, (_, was, now) => {
-      was?.has_neighbor(tx.user_id) == true or now?.has_neighbor(tx.user_id) == true
+      was?.has_neighbor(tx.user_id) == true
+        or now?.has_neighbor(tx.user_id) == true
+        or (days_run(now) > days_run(was) and now?.neighbors == was?.neighbors)
     })
 
-    tx.guard_rule("only a neighbor changes a co-op", by_neighbor)
+    tx.guard_rule("only a neighbor changes a co-op, apart from running its days", by_neighbor)
+
+    in_turn = coops.all_changes(before.coops, (id, was, now) => {
+      now is none
+        or days_run(now) == days_run(was)
+        or (days_run(now) == days_run(was) + 1
+          and was?.is_open(tx.now) == false
+          and reports.has((id, days_run(now))))
+    })
+
+    tx.guard_rule("days run in order, each after its evening and with a report", in_turn)
+
+    are_final = reports.all_changes(before.reports, ((id, _), was, now) => {
+      was is none or (now is none and not coops.has(id))
+    })
+
+    tx.guard_rule("a report never changes, and lasts as long as its co-op", are_final)
+
+    were_warned = reports.all_changes(before.reports, ((id, day), _, now) => {
+      report = now else return true
+      warnings = before.reports.get((id, day - 1))?.symptoms else []
+      report.breakdowns.all(breakdown => shows(warnings, breakdown.part))
+    })
+
+    tx.guard_rule("a part only fails if the day before's report had its symptom", were_warned)
   }
 }
+
+fn days_run(coop: Coop?) -> Int { coop?.season.days_run else 0 }

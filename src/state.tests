@@ -1,9 +1,16 @@
 // These tests break each rule in `State.rules` on purpose. The routes never do, so nothing else
 // would notice if a rule were weakened or removed.
 import ./coop { Terms }
+import ./parts { Part }
+import ./workshop { Breakdown }
 
 fn founded_by(member: Str) -> Coop {
-  Coop(Terms { name: "Valley", farms: 2, seed: 1 }, member, member)
+  Coop(
+    Terms { name: "Valley", farms: 2, seed: 1, evening_minutes: 60 },
+    member,
+    member,
+    Moment.epoch(),
+  )
 }
 
 fn with_anns_coop() -> State {
@@ -12,8 +19,13 @@ fn with_anns_coop() -> State {
   state
 }
 
-fn is_allowed(before: State, user_id: Str, make_edit: fn(edit State)) -> Bool {
-  var after = copy before, tx = saved_state.fake_tx(user_id, Moment.epoch())
+fn is_allowed(
+  before: State,
+  user_id: Str,
+  make_edit: fn(edit State),
+  after_minutes: Int = 0,
+) -> Bool {
+  var after = copy before, tx = saved_state.fake_tx(user_id, Moment.epoch() + 1m * after_minutes)
   make_edit(edit after)
   saved_state.run_rules(before, after, edit tx)
   tx.broken_rule is none
@@ -22,6 +34,51 @@ fn is_allowed(before: State, user_id: Str, make_edit: fn(edit State)) -> Bool {
 test "only a neighbor changes a co-op" {
   expect is_allowed(with_anns_coop(), "ann", state => state.coops.remove("valley"))
   expect not is_allowed(with_anns_coop(), "bo", state => state.coops.remove("valley"))
+}
+
+// Runs Ann's next day, as the server would this many hours in.
+fn run_at(edit state: State, hour: Int) {
+  var tx = saved_state.fake_tx("", Moment.epoch() + 1h * hour)
+  run_day(edit state, edit tx, "valley")
+}
+
+test "days run in order, each after its evening and with a report" {
+  before = with_anns_coop()
+  expect is_allowed(before, "", state => run_at(edit state, 1), after_minutes: 60)
+  expect not is_allowed(before, "ann", state => run_at(edit state, 1), after_minutes: 59)
+  expect not is_allowed(
+    before,
+    "",
+    state => for hour in 1..=2 { run_at(edit state, hour) },
+    after_minutes: 120,
+  )
+  expect not is_allowed(before, "", state => {
+    run_at(edit state, 1)
+    state.reports.clear()
+  }, after_minutes: 60)
+}
+
+test "a report never changes, and lasts as long as its co-op" {
+  var before = with_anns_coop()
+  run_at(edit before, 1)
+  tx = saved_state.fake_tx("ann", Moment.epoch())
+  expect is_allowed(before, "ann", state => {
+    state.leave(tx, "valley") catch _ { panic("Ann is a neighbor") }
+    expect state.reports.size() == 0
+  })
+
+  expect not is_allowed(before, "ann", state => state.reports.remove(("valley", 1)))
+  expect not is_allowed(before, "ann", state => {
+    _ = state.reports.update(("valley", 1), report => report.closing.stored += 1)
+  })
+}
+
+test "a part only fails if the day before's report had its symptom" {
+  belt = Breakdown { part: Part { machine: :combine(0), kind: :belt }, from: 1, to: 2 }
+  expect not is_allowed(with_anns_coop(), "", state => {
+    run_at(edit state, 1)
+    _ = state.reports.update(("valley", 1), report => report.breakdowns.push(belt))
+  }, after_minutes: 60)
 }
 
 test "a member is in at most 50 co-ops" {

@@ -1,11 +1,12 @@
 // What one combine did in one day, from the day's first minute on.
+import server/store
 import ./machine { Activity }
 
 pub data Span { activity: Activity, minutes: Size }
 
 // A span starts where the one before it ends, so there can be no gap or overlap.
 pub type Timeline { pub readonly spans: List<Span> = [] }
-pub Timeline is Equal
+pub Timeline is Equal, store.Row
 
 pub fn Timeline.new() -> Timeline { Timeline {} }
 

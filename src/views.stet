@@ -21,6 +21,7 @@ pub data CoopView is Json {
   id: Text,
   name: Text,
   day: Int?,
+  runs_at: Moment?,
   revision: Int,
   seed: u32?,
   neighbors: List<NeighborView>,
@@ -39,11 +40,13 @@ pub fn CoopView.of(id: Str, coop: Coop) -> CoopView {
     id,
     name: coop.terms.name,
     day: season.next_day(),
+    runs_at: coop.runs_at(),
     revision: coop.revision,
     seed: if season.is_over() { coop.terms.seed } else { none },
     neighbors: coop.neighbors.map(each => NeighborView {
       name: each.name,
       farm: farm_names[each.farm],
+      is_ready: coop.is_ready(each),
     }),
     forecast: season.forecast[season.days_run..].map(weather => WeatherView.of(weather)),
     fields: season.harvest.fields.map(field => FieldView.of(field, season.next_day())),
@@ -52,7 +55,7 @@ pub fn CoopView.of(id: Str, coop: Coop) -> CoopView {
   }
 }
 
-pub data NeighborView { name: Text, farm: Text }
+pub data NeighborView { name: Text, farm: Text, is_ready: Bool }
 
 pub data WeatherView {
   day: Int,
