@@ -1,4 +1,4 @@
-// The routes for planning a day, and the task that runs it.
+// The routes for planning a day and reading its report, and the task that runs it.
 import error
 import json { Json }
 import server/http { Request, Response, SignedIn }
@@ -6,6 +6,7 @@ import server/saved_state { Tx }
 import server/verbs { Verbs }
 import ./coop { Coop }
 import ./harvest { RouteRefusal }
+import ./report_view { ReportView }
 import ./season { Order }
 import ./state { database, run_days }
 import ./views { CoopView }
@@ -15,6 +16,7 @@ import ./workshop { BookingRefusal }
 pub fn add_routes(edit router: http.Router<Text>) {
   router.write("PUT /coops/:id/days/:day/machines/:machine", assign)
   router.write("PUT /coops/:id/days/:day/ready", agree)
+  router.read("GET /coops/:id/days/:day/report", show_report)
   router.background(() => run_days())
 }
 
@@ -40,6 +42,12 @@ data Agreement is Json { revision: Int }
 
 fn agree(caller: SignedIn<Text>, request: Request, id: Str, day: Day, sent: Agreement) -> Response {
   change_coop(caller, request, id, (coop, tx) => coop.agree(tx.user_id, day, sent.revision, tx.now))
+}
+
+fn show_report(caller: SignedIn<Text>, request: Request, id: Str, day: Day) -> ReportView {
+  database.read(request, state => {
+    ReportView.of(state.report(caller, id, day), state.coop(caller, id).season.harvest)
+  })
 }
 
 // Every change to a plan responds with the whole co-op, so a player sees the others' orders too.

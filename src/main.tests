@@ -3,7 +3,9 @@ import json
 import tasks
 import server/access_test { Customer }
 import server/request_search
-import server/scenarios { Reply, TestClient, anonymous, as_user, day, kill, start, wait }
+import server/scenarios {
+  Reply, TestClient, anonymous, as_user, day, kill, power_loss, start, wait,
+}
 
 fn with_server(scenario: fn()) { scenarios.run(main, scenario) }
 
@@ -216,6 +218,36 @@ test "whatever fails, an agreed day runs exactly once" with scenarios {
     if reply.end is not :status(200) { _ = ready.send() }
     wait(2m)
     expect ann.get(coop).int_at("day") == 2
+  })
+}
+
+test "the report shows a combine stopped for want of a cart, and outlasts a power failure"
+    with scenarios {
+  with_server(() => {
+    ann = sign_up("ann")
+    coop = found_coop(ann)
+    _ = ann.put("{coop}/days/1/machines/combine-1", `{"fields":["birch-hill"]}`)
+    expect ann.get("{coop}/days/1/report").status() == 404
+    expect agree(ann, coop).status() == 200 and day_soon(ann, coop) == 2
+
+    report = ann.get("{coop}/days/1/report")
+    expect report.json_at("fields") == `[{"name":"birch-hill","cut_tons":6.000}]`
+    expect report.json_at("saved_tons") == "0.000"
+      and report.json_at("grain.in_tanks_tons") == "6.000"
+    expect report.json_at("combines.0.timeline")
+      == `[{"from":"08:00","to":"08:30","activity":"moving"},`
+        + `{"from":"08:30","to":"10:15","activity":"dew"},`
+        + `{"from":"10:15","to":"10:35","activity":"cutting"},`
+        + `{"from":"10:35","to":"`
+        + report.text_at("weather.dew_falls")
+        + `","activity":"no_cart_sent"}]`
+    expect report.int_at("combines.0.minutes.cutting") == 20
+    expect report.text_at("combines.1.timeline.0.activity") == "no_field"
+    expect sign_up("bo").get("{coop}/days/1/report").status() == 404
+
+    power_loss()
+    start([])
+    expect ann.get("{coop}/days/1/report").body == report.body
   })
 }
 

@@ -44,6 +44,15 @@ pub fn State.coop(self, caller: SignedIn<Text>, id: Str) -> Coop {
   @coop_of(caller.id, id)
 }
 
+pub fn State.report(self, caller: SignedIn<Text>, id: Str, day: Int) -> Report {
+  claim if succeeds {
+    @coops.row(id) is some(coop) and coop.has_neighbor(caller.id)
+  }
+
+  _ = @coop_of(caller.id, id)
+  error.found(@reports.get((id, day)))
+}
+
 // Returns the caller's co-ops with their ids, the oldest first.
 pub fn State.coops_of(self, caller: SignedIn<Text>) -> List<(Text, Coop)> {
   @coops.all_with_key(it => it.member, caller.id).to_list()

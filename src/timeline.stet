@@ -12,10 +12,6 @@ pub fn Timeline.new() -> Timeline { Timeline {} }
 
 pub spec fn Timeline.minutes(self) -> Int { @spans.sum(span => span.minutes) }
 
-pub fn Timeline.minutes_of(self, activity: Activity) -> Int {
-  @spans.sum(span => if span.activity == activity { span.minutes } else { 0 })
-}
-
 pub fn Timeline.add_minute(edit self, activity: Activity) {
   claim @minutes() == (old self).minutes() + 1
 
@@ -32,5 +28,4 @@ test "a timeline plays back the minutes that it was given" (minutes: List<Activi
   for activity in minutes { timeline.add_minute(activity) }
   expect timeline.spans.flat_map(span => List.filled(span.minutes, span.activity)) == minutes
   expect timeline.spans.size == minutes.chunks_by(activity => activity).size
-  expect timeline.minutes_of(:dew) == minutes.count(activity => activity is :dew)
 }

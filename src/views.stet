@@ -6,8 +6,9 @@ import ./field { Field, farm_names }
 import ./grain { Tons, tons }
 import ./harvest { Harvest }
 import ./machine { Machine }
-import ./report { Account }
+import ./report { Account, Cost }
 import ./weather { Day, Weather, clock }
+import ./workshop { Loudness, Symptom }
 
 // `day` is the one that's being planned, and is left out once the season is over.
 pub data CoopSummary is Json { id: Text, name: Text, day: Int?, saved_tons: Tons }
@@ -28,7 +29,9 @@ pub data CoopView is Json {
   forecast: List<WeatherView>,
   fields: List<FieldView>,
   machines: List<MachineView>,
+  symptoms: List<SymptomView>,
   grain: AccountView,
+  breakdown_cost: CostView,
 }
 
 pub fn CoopView.of(id: Str, coop: Coop) -> CoopView {
@@ -51,7 +54,9 @@ pub fn CoopView.of(id: Str, coop: Coop) -> CoopView {
     forecast: season.forecast[season.days_run..].map(weather => WeatherView.of(weather)),
     fields: season.harvest.fields.map(field => FieldView.of(field, season.next_day())),
     machines: season.harvest.machines().map(machine => MachineView.of(machine, season.harvest)),
+    symptoms: season.workshop.symptoms.map(symptom => SymptomView.of(symptom)),
     grain: AccountView.of(season.account()),
+    breakdown_cost: CostView.of(season.breakdown_cost),
   }
 }
 
@@ -102,6 +107,34 @@ fn MachineView.of(machine: Machine, harvest: Harvest) -> MachineView {
 
   fields = route.map(field => harvest.fields[field].name)
   MachineView { name: machine.label(), fields, holds_tons: tons(held.kg) }
+}
+
+pub data SymptomView {
+  machine: Text,
+  part: Text,
+  symptom: Text,
+  loudness: Loudness,
+  since_day: Int,
+}
+
+pub fn SymptomView.of(symptom: Symptom) -> SymptomView {
+  SymptomView {
+    machine: symptom.part.machine.label(),
+    part: symptom.part.kind.name,
+    symptom: symptom.part.kind.symptom,
+    loudness: symptom.loudness,
+    since_day: symptom.since,
+  }
+}
+
+pub data CostView { working_minutes: Int, tons: Tons, tons_per_hour: Tons? }
+
+pub fn CostView.of(cost: Cost) -> CostView {
+  CostView {
+    working_minutes: cost.working_minutes,
+    tons: tons(cost.kg),
+    tons_per_hour: cost.kg_per_hour().map(kg => tons(kg)),
+  }
 }
 
 pub data AccountView {

@@ -1,0 +1,96 @@
+// A day's report, as players are sent it.
+import json { Json }
+import ./grain { Tons, tons }
+import ./harvest { Harvest }
+import ./machine { Activity, Machine }
+import ./report { Report }
+import ./timeline { Timeline }
+import ./views { AccountView, CostView, SymptomView, WeatherView }
+import ./weather { clock }
+import ./workshop { Breakdown, Inspection }
+
+// The first three amounts are this day's alone, and `grain` is the season so far.
+pub data ReportView is Json {
+  weather: WeatherView,
+  cut_tons: Tons,
+  saved_tons: Tons,
+  spoiled_tons: Tons,
+  grain: AccountView,
+  fields: List<CutView>,
+  inspections: List<InspectionView>,
+  breakdowns: List<BreakdownView>,
+  breakdown_cost: CostView,
+  symptoms: List<SymptomView>,
+  combines: List<TimelineView>,
+}
+
+// `harvest` only supplies the names of the fields.
+pub fn ReportView.of(report: Report, harvest: Harvest) -> ReportView {
+  var fields = List<CutView>()
+  for at, kg in report.cut_by_field {
+    if kg > 0 {
+      fields.push(CutView { name: harvest.fields[at].name, cut_tons: tons(kg) })
+    }
+  }
+
+  ReportView {
+    weather: WeatherView.of(report.weather),
+    cut_tons: tons(report.cut_by_field.sum()),
+    saved_tons: tons(report.closing.stored - report.opening.stored),
+    spoiled_tons: tons(report.closing.spoiled() - report.opening.spoiled()),
+    grain: AccountView.of(report.closing),
+    fields,
+    inspections: report.inspections.map(inspection => InspectionView.of(inspection)),
+    breakdowns: report.breakdowns.map(breakdown => BreakdownView.of(breakdown, report)),
+    breakdown_cost: CostView.of(report.total_cost),
+    symptoms: report.symptoms.map(symptom => SymptomView.of(symptom)),
+    combines: List.filled_by(
+      report.timelines.size,
+      at => TimelineView.of(:combine(at), report.timelines[at]),
+    ),
+  }
+}
+
+pub data CutView { name: Text, cut_tons: Tons }
+
+pub type Finding = worn | harmless
+pub data InspectionView { machine: Text, part: Text, from: Text, to: Text, found: Finding }
+
+fn InspectionView.of(inspection: Inspection) -> InspectionView {
+  InspectionView {
+    machine: inspection.part.machine.label(),
+    part: inspection.part.kind.name,
+    from: clock(inspection.from),
+    to: clock(inspection.to),
+    found: if inspection.was_worn { :worn } else { :harmless },
+  }
+}
+
+pub data BreakdownView { machine: Text, part: Text, from: Text, to: Text, cost: CostView }
+
+fn BreakdownView.of(breakdown: Breakdown, report: Report) -> BreakdownView {
+  BreakdownView {
+    machine: breakdown.part.machine.label(),
+    part: breakdown.part.kind.name,
+    from: clock(breakdown.from),
+    to: clock(breakdown.to),
+    cost: CostView.of(report.cost_by_part[breakdown.part]),
+  }
+}
+
+pub data SpanView { from: Text, to: Text, activity: Activity }
+
+// `minutes` adds the timeline up by activity.
+pub data TimelineView { name: Text, minutes: Map<Text, Int>, timeline: List<SpanView> }
+
+fn TimelineView.of(combine: Machine, timeline: Timeline) -> TimelineView {
+  var spans = List<SpanView>(), minutes = Map<Text, Int>(), from = 0
+  for span in timeline.spans {
+    to = from + span.minutes
+    spans.push(SpanView { from: clock(from), to: clock(to), activity: span.activity })
+    minutes.get_or_insert(span.activity.name, 0) += span.minutes
+    from = to
+  }
+
+  TimelineView { name: combine.label(), minutes, timeline: spans }
+}
