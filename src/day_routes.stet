@@ -6,6 +6,7 @@ import server/saved_state { Tx }
 import server/verbs { Verbs }
 import ./coop { Coop }
 import ./harvest { RouteRefusal }
+import ./parts { Part, parts_of }
 import ./report_view { ReportView }
 import ./season { Order }
 import ./state { database, run_days }
@@ -15,6 +16,8 @@ import ./workshop { BookingRefusal }
 
 pub fn add_routes(edit router: http.Router<Text>) {
   router.write("PUT /coops/:id/days/:day/machines/:machine", assign)
+  router.write("PUT /coops/:id/days/:day/inspections/:machine/:part", book)
+  router.write("DELETE /coops/:id/days/:day/inspections/:machine/:part", cancel)
   router.write("PUT /coops/:id/days/:day/ready", agree)
   router.read("GET /coops/:id/days/:day/report", show_report)
   router.background(() => run_days())
@@ -36,6 +39,37 @@ fn assign(
     route = sent.fields.map(name => harvest.find_field(name) else fail route_error(:no_such_field))
     give_order(edit coop, day, :assign(assigned, route), tx)
   })
+}
+
+fn book(
+  caller: SignedIn<Text>,
+  request: Request,
+  id: Str,
+  day: Day,
+  machine: Str,
+  part: Str,
+) -> Response {
+  change_coop(caller, request, id, (coop, tx) => {
+    give_order(edit coop, day, :book(find_part(coop, machine, part)), tx)
+  })
+}
+
+fn cancel(
+  caller: SignedIn<Text>,
+  request: Request,
+  id: Str,
+  day: Day,
+  machine: Str,
+  part: Str,
+) -> Response {
+  change_coop(caller, request, id, (coop, tx) => {
+    give_order(edit coop, day, :cancel(find_part(coop, machine, part)), tx)
+  })
+}
+
+fn find_part(coop: Coop, machine: Str, name: Str) -> Part {
+  parts = parts_of(error.found(coop.season.harvest.find_machine(machine)))
+  error.found(parts.first_where(part => part.kind.name == name))
 }
 
 data Agreement is Json { revision: Int }

@@ -12,12 +12,14 @@ import server/saved_state
 import ./accounts
 import ./coop_routes
 import ./day_routes
+import ./handbook
 import ./state { database }
 
 fn add_routes(edit router: http.Router<Text>) {
   accounts.add_routes(edit router)
   coop_routes.add_routes(edit router)
   day_routes.add_routes(edit router)
+  handbook.add_routes(edit router)
   router.health("/healthz", () => true)
 }
 

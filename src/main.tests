@@ -251,6 +251,55 @@ test "the report shows a combine stopped for want of a cart, and outlasts a powe
   })
 }
 
+// Sends every combine and cart to the two home fields.
+fn send_everything(neighbor: TestClient, coop: Str) {
+  for name in ["combine-1", "combine-2", "cart-1", "cart-2", "cart-3"] {
+    fields = `{"fields":["alder-home","birch-home"]}`
+    expect neighbor.put("{coop}/days/1/machines/{name}", fields).status() == 200
+  }
+}
+
+// The path for booking the first part that has a symptom on the second evening.
+fn first_noise(neighbor: TestClient, coop: Str) -> Text {
+  seen = neighbor.get(coop)
+  "{coop}/days/2/inspections/{seen.text_at("symptoms.0.machine")}/{seen.text_at("symptoms.0.part")}"
+}
+
+test "a noise can be inspected the morning after its report, which holds its machine up"
+    with scenarios {
+  with_server(() => {
+    ann = sign_up("ann")
+    coop = found_coop(ann)
+    expect ann.put("{coop}/days/1/inspections/combine-1/belt", "").text_at("error") == "no_symptom"
+    expect ann.put("{coop}/days/1/inspections/cart-1/belt", "").status() == 404
+    send_everything(ann, coop)
+    expect agree(ann, coop).status() == 200 and day_soon(ann, coop) == 2
+    seen = ann.get(coop)
+    expect seen.json_at("symptoms") == ann.get("{coop}/days/1/report").json_at("symptoms")
+    expect seen.text_at("symptoms.0.machine") == "combine-2"
+
+    noise = first_noise(ann, coop)
+    expect ann.put(noise, "").int_at("inspections.size") == 1
+    expect ann.delete(noise).int_at("inspections.size") == 0
+    expect ann.put(noise, "").text_at("inspections.0.part") == seen.text_at("symptoms.0.part")
+    expect agree(ann, coop).status() == 200 and day_soon(ann, coop) == 3
+
+    report = ann.get("{coop}/days/2/report")
+    expect report.text_at("combines.1.timeline.0.activity") == "inspection"
+    expect report.text_at("combines.1.timeline.0.to") == report.text_at("inspections.0.to")
+    expect ann.get(coop).int_at("inspections.size") == 0
+  })
+}
+
+test "anyone may read the handbook" with scenarios {
+  with_server(() => {
+    handbook = anonymous().get("/handbook")
+    expect handbook.json_at("tank_tons") == "6.000" and handbook.int_at("parts.size") == 8
+    expect handbook.text_at("parts.1.part") == "bearing"
+      and handbook.int_at("parts.1.repair_minutes") == 540
+  })
+}
+
 test "an old session needs the password to delete the account" with scenarios {
   with_server(() => {
     ann = sign_up("ann")
@@ -265,11 +314,13 @@ fn set_up_customer(name: Str) -> Customer {
   (first, second, founder) = (sign_up(name), sign_up("{name}2"), sign_up("{name}3"))
   coop = found_coop(founder, farms: 4)
   for newcomer in [first, second] { expect invite(founder, coop, newcomer).status() == 201 }
-  fields = `{"fields":["alder-home","birch-home"]}`
-  expect first.put("{coop}/days/1/machines/combine-1", fields).status() == 200
+  send_everything(first, coop)
   for neighbor in [first, second, founder] { expect agree(neighbor, coop).status() == 200 }
   expect day_soon(first, coop) == 2
+  fields = `{"fields":["birch-hill","alder-hill"]}`
   expect first.put("{coop}/days/2/machines/cart-1", fields).status() == 200
+  noise = first_noise(first, coop)
+  for method in ["PUT", "DELETE", "PUT"] { expect first.call(method, noise, "").status() == 200 }
   expect agree(first, coop).status() == 200
   Customer {
     people: [first, second],

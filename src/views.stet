@@ -30,6 +30,7 @@ pub data CoopView is Json {
   fields: List<FieldView>,
   machines: List<MachineView>,
   symptoms: List<SymptomView>,
+  inspections: List<BookingView>,
   grain: AccountView,
   breakdown_cost: CostView,
 }
@@ -55,6 +56,10 @@ pub fn CoopView.of(id: Str, coop: Coop) -> CoopView {
     fields: season.harvest.fields.map(field => FieldView.of(field, season.next_day())),
     machines: season.harvest.machines().map(machine => MachineView.of(machine, season.harvest)),
     symptoms: season.workshop.symptoms.map(symptom => SymptomView.of(symptom)),
+    inspections: season.workshop.booked.map(part => BookingView {
+      machine: part.machine.label(),
+      part: part.kind.name,
+    }),
     grain: AccountView.of(season.account()),
     breakdown_cost: CostView.of(season.breakdown_cost),
   }
@@ -126,6 +131,8 @@ pub fn SymptomView.of(symptom: Symptom) -> SymptomView {
     since_day: symptom.since,
   }
 }
+
+pub data BookingView { machine: Text, part: Text }
 
 pub data CostView { working_minutes: Int, tons: Tons, tons_per_hour: Tons? }
 
