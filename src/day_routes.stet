@@ -80,7 +80,7 @@ fn agree(caller: SignedIn<Text>, request: Request, id: Str, day: Day, sent: Agre
 
 fn show_report(caller: SignedIn<Text>, request: Request, id: Str, day: Day) -> ReportView {
   database.read(request, state => {
-    ReportView.of(state.report(caller, id, day), state.coop(caller, id).season.harvest)
+    ReportView.of(state.report(caller, id, day), state.coop(caller, id))
   })
 }
 

@@ -1,7 +1,7 @@
 // A day's report, as players are sent it.
 import json { Json }
+import ./coop { Coop }
 import ./grain { Tons, tons }
-import ./harvest { Harvest }
 import ./machine { Activity, Machine }
 import ./report { Report }
 import ./timeline { Timeline }
@@ -11,6 +11,7 @@ import ./workshop { Breakdown, Inspection }
 
 // The first three amounts are this day's alone, and `grain` is the season so far.
 pub data ReportView is Json {
+  coop: Text,
   weather: WeatherView,
   cut_tons: Tons,
   saved_tons: Tons,
@@ -24,16 +25,17 @@ pub data ReportView is Json {
   combines: List<TimelineView>,
 }
 
-// `harvest` only supplies the names of the fields.
-pub fn ReportView.of(report: Report, harvest: Harvest) -> ReportView {
+// `coop` only supplies names.
+pub fn ReportView.of(report: Report, coop: Coop) -> ReportView {
   var fields = List<CutView>()
   for at, kg in report.cut_by_field {
     if kg > 0 {
-      fields.push(CutView { name: harvest.fields[at].name, cut_tons: tons(kg) })
+      fields.push(CutView { name: coop.season.harvest.fields[at].name, cut_tons: tons(kg) })
     }
   }
 
   ReportView {
+    coop: coop.terms.name,
     weather: WeatherView.of(report.weather),
     cut_tons: tons(report.cut_by_field.sum()),
     saved_tons: tons(report.closing.stored - report.opening.stored),
