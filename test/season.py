@@ -1,0 +1,131 @@
+#!/usr/bin/env python3
+# Six neighbors play the largest co-op through the built server, which is killed halfway. Each
+# report is checked against the rules, using only what a player is sent.
+import http.client
+import json
+import os
+import socket
+import subprocess
+import time
+from concurrent.futures import ThreadPoolExecutor
+from decimal import Decimal
+
+PORT = int(os.environ["PORT"])
+
+
+def start():
+    server = subprocess.Popen([os.environ["PROGRAM"]], stdout=subprocess.DEVNULL)
+    while server.poll() is None:
+        try:
+            socket.create_connection(("127.0.0.1", PORT)).close()
+            return server
+        except ConnectionRefusedError:
+            time.sleep(0.05)
+    raise AssertionError("the server didn't start")
+
+
+def call(token, method, path, body=None):
+    headers = {"Content-Type": "application/json"}
+    if token:
+        headers["Authorization"] = f"Bearer {token}"
+    connection = http.client.HTTPConnection("127.0.0.1", PORT, timeout=30)
+    connection.request(method, path, None if body is None else json.dumps(body), headers)
+    response = connection.getresponse()
+    text = response.read()
+    connection.close()
+    assert response.status < 300, (method, path, response.status, text)
+    return json.loads(text, parse_float=Decimal)
+
+
+def plan(tokens, path, coop):
+    """Gives every machine all of the fields, with the neighbors sending their orders at once."""
+    driest = [f["name"] for f in sorted(coop["fields"], key=lambda f: f["moisture_percent"])]
+    combines = sum(m["name"].startswith("combine") for m in coop["machines"])
+    routes = {}
+    for machine in coop["machines"][:-1]:
+        own = driest[(int(machine["name"].split("-")[1]) - 1) % combines :: combines]
+        routes[machine["name"]] = own + [name for name in reversed(driest) if name not in own]
+
+    with ThreadPoolExecutor(len(tokens)) as pool:
+        orders = [
+            pool.submit(call, tokens[at % len(tokens)], "PUT", f"{path}/days/1/machines/{name}", {"fields": route})
+            for at, (name, route) in enumerate(routes.items())
+        ]
+        for order in orders:
+            order.result()
+
+    assert {m["name"]: m["fields"] for m in call(tokens[0], "GET", path)["machines"][:-1]} == routes
+
+
+def run_day(tokens, path, day):
+    agreement = {"revision": call(tokens[0], "GET", path)["revision"]}
+    with ThreadPoolExecutor(len(tokens)) as pool:
+        list(pool.map(lambda token: call(token, "PUT", f"{path}/days/{day}/ready", agreement), tokens))
+
+    deadline = time.monotonic() + 30
+    while call(tokens[0], "GET", path).get("day") == day:
+        assert time.monotonic() < deadline, "the day didn't run"
+        time.sleep(0.01)
+    return call(tokens[0], "GET", f"{path}/days/{day}/report")
+
+
+def parts(entries):
+    return {(entry["machine"], entry["part"]) for entry in entries}
+
+
+def check(report, earlier):
+    grain = dict(report["grain"])
+    assert grain.pop("crop_tons") == sum(grain.values()), grain
+    assert grain["saved_tons"] == sum(each["saved_tons"] for each in earlier + [report])
+    spoiled = grain["spoiled_by_heat_tons"] + grain["spoiled_by_rain_tons"]
+    assert spoiled == sum(each["spoiled_tons"] for each in earlier + [report])
+
+    warned = parts(earlier[-1]["symptoms"]) if earlier else set()
+    assert parts(report["breakdowns"]) <= warned - parts(report["inspections"])
+
+    weather = report["weather"]
+    for combine in report["combines"]:
+        spans = combine["timeline"]
+        assert [span["from"] for span in spans] == ["08:00"] + [span["to"] for span in spans[:-1]]
+        assert spans[-1]["to"] == weather.get("dew_falls", weather.get("rain_starts"))
+
+
+server = start()
+try:
+    tokens = [
+        call(None, "POST", "/join", {"name": name, "password": "a long password"})["token"]
+        for name in ["ann", "bo", "cy", "di", "ed", "flo"]
+    ]
+    coop = call(tokens[0], "POST", "/coops", {"name": "🌾" * 80, "farms": 6, "seed": 3})
+    path = f"/coops/{coop['id']}"
+    for token in tokens[1:]:
+        call(token, "POST", f"{path}/neighbors", call(tokens[0], "GET", f"{path}/invitation"))
+    plan(tokens, path, coop)
+
+    reports = []
+    for day in range(1, 7):
+        # One noise is inspected each morning, and the rest are left to wait.
+        for noise in call(tokens[0], "GET", path)["symptoms"][:1]:
+            call(tokens[1], "PUT", f"{path}/days/{day}/inspections/{noise['machine']}/{noise['part']}")
+
+        if day == 4:
+            before = call(tokens[0], "GET", path)
+            server.kill()
+            server.wait()
+            server = start()
+            assert call(tokens[0], "GET", path) == before
+
+        report = run_day(tokens, path, day)
+        check(report, reports)
+        reports.append(report)
+
+    end = call(tokens[0], "GET", path)
+    assert end["seed"] == 3 and end["grain"] == reports[-1]["grain"]
+    assert end["grain"]["saved_tons"] > end["grain"]["crop_tons"] * Decimal("0.7"), end["grain"]
+    assert end["breakdown_cost"]["tons"] == sum(each["breakdown_cost"]["tons"] for each in reports) > 0
+    assert reports == [call(tokens[5], "GET", f"{path}/days/{day}/report") for day in range(1, 7)]
+
+    server.terminate()
+    assert server.wait(30) == 0
+finally:
+    server.kill()
