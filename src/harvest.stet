@@ -1,7 +1,7 @@
 // All of a co-op's grain and the machines that move it, a minute at a time.
 import server/store
 import ./cart { Cart }
-import ./combine { Combine }
+import ./combine { Combine, tank_kg }
 import ./field { Field }
 import ./grain { Kg }
 import ./machine { Activity, Machine, Stops }
@@ -82,6 +82,13 @@ pub data Work { activities: List<Activity>, running: List<Machine> }
 pub fn Harvest.run_minute(edit self, now: Conditions) -> Work {
   claim result.activities.size == @combines.size
 
+  // A combine with a full tank and no cart beside it stops, and its tank stays as it was.
+  claim every at, combine in old @combines {
+    if is_stuck(combine, @carts) {
+      result.activities[at] is not :cutting and @combines[at].tank == combine.tank
+    }
+  }
+
   var running = List<Machine>()
   if now.minute % 60 == 0 { @yard.heat() }
   if not now.stops.has(:dryer) and @yard.dry() { running.push(:dryer) }
@@ -93,12 +100,21 @@ pub fn Harvest.run_minute(edit self, now: Conditions) -> Work {
     if @carts[at].is_on_road() { running.push(:cart(at)) }
   }
 
+  @unload_combines(now.stops)
   activities = @run_combines(now)
   for at, activity in activities {
     if activity is :cutting { running.push(:combine(at)) }
   }
 
   Work { activities, running }
+}
+
+spec fn is_stuck(combine: Combine, carts: [Cart]) -> Bool {
+  combine.tank.kg == tank_kg and every cart in carts { not are_together(combine, cart) }
+}
+
+spec fn are_together(combine: Combine, cart: Cart) -> Bool {
+  combine.field is some(field) and combine.is_in(field) and cart.is_in(field)
 }
 
 // A cart serves the first field on its route where a combine can use it.
@@ -116,47 +132,65 @@ fn Harvest.needs_cart(self, field: Size, now: Conditions) -> Bool {
   false
 }
 
+// A cart is beside one combine in any minute. The fullest tank picks first.
+fn Harvest.unload_combines(edit self, stops: Stops) {
+  claim every at, combine in old @combines {
+    if is_stuck(combine, @carts) { @combines[at] == combine }
+  }
+
+  var taken = List<Size>()
+  for next in List.filled_by(@combines.size, at => at).sorted_by(at => -@combines[at].tank.kg) {
+    invariant every at, combine in old @combines {
+      if is_stuck(combine, @carts) { @combines[at] == combine }
+    }
+
+    if stops.has(:combine(next)) { continue }
+    cart = @cart_for(@combines[next], taken, stops) else continue
+    taken.push(cart)
+    @carts[cart].fill(@combines[next].unload(@carts[cart].room()))
+  }
+}
+
+// Picks the fullest cart that can take more, so that one leaves for the yard sooner.
+fn Harvest.cart_for(self, combine: Combine, taken: [Size], stops: Stops) -> Size? {
+  claim if result is some(at) { at < @carts.size and are_together(combine, @carts[at]) }
+
+  field = try combine.field
+  if not combine.is_in(field) { return none }
+  List
+    .filled_by(@carts.size, at => Size(at))
+    .filter(at => @carts[at].is_in(field) and @carts[at].room() > 0)
+    .filter(at => not taken.has(at) and not stops.has(:cart(at)))
+    .max_by(at => @carts[at].load.kg)
+}
+
 fn Harvest.run_combines(edit self, now: Conditions) -> List<Activity> {
-  claim result.size == @combines.size
+  claim result.size == @combines.size and @carts == old @carts
+  claim every at, combine in old @combines {
+    if combine.is_full() {
+      result[at] is not :cutting and @combines[at].tank == combine.tank
+    }
+  }
 
   var activities = List<Activity>()
-  for at, cart in @carts_beside(now.stops) { activities.push(@run_combine(at, cart, now)) }
+  for at in 0..@combines.size { activities.push(@run_combine(at, now)) }
   activities
 }
 
-// Returns the cart that's beside each combine in this minute. A cart is beside one combine at a
-// time. The fullest tank picks first, and takes the fullest cart, so that one leaves sooner.
-fn Harvest.carts_beside(self, stops: Stops) -> List<Size?> {
-  claim result.size == @combines.size
-
-  var beside = List<Size?>.filled(@combines.size, none)
-  for at in List.filled_by(@combines.size, at => at).sorted_by(at => -@combines[at].tank.kg) {
-    if stops.has(:combine(at)) { continue }
-    beside[at] = List
-      .filled_by(@carts.size, cart => Size(cart))
-      .filter(cart => @can_draw_beside(cart, @combines[at], stops) and not beside.has(cart))
-      .max_by(cart => @carts[cart].load.kg)
+fn Harvest.run_combine(edit self, at: Size, now: Conditions) -> Activity {
+  require at < @combines.size
+  claim if (old @combines)[at].is_full() {
+    result is not :cutting and @combines[at].tank == (old @combines)[at].tank
+  } else {
+    not result.is_waiting_for_cart()
   }
 
-  beside
-}
-
-fn Harvest.can_draw_beside(self, at: Size, combine: Combine, stops: Stops) -> Bool {
-  field = combine.field else return false
-  combine.is_in(field)
-    and @carts[at].is_in(field)
-    and @carts[at].room() > 0
-    and not stops.has(:cart(at))
-}
-
-fn Harvest.run_combine(edit self, at: Size, beside: Size?, now: Conditions) -> Activity {
   match now.stops.cause(:combine(at)) {
     some(:inspection) => return :inspection
     some(:breakdown) => return :breakdown
     none => {}
   }
 
-  if beside is some(cart) { @carts[cart].fill(@combines[at].unload(@carts[cart].room())) }
   field = @combines[at].next_field(@fields) else return :no_field
   if @combines[at].drive_to(field) { return :moving }
   if not now.weather.is_fit_to_cut(now.minute) { return :dew }
@@ -167,7 +201,7 @@ fn Harvest.run_combine(edit self, at: Size, beside: Size?, now: Conditions) -> A
 
 // Names what's furthest down the line, since mending that is what would free the combine.
 fn Harvest.why_no_cart(self, field: Size, now: Conditions) -> Activity {
-  claim result is :no_cart_sent | :carts_busy | :cart_stopped | :dryer_full | :dryer_stopped
+  claim result.is_waiting_for_cart()
 
   sent =
     List.filled_by(@carts.size, at => Size(at)).filter(at => @target_of(@carts[at], now) == field)

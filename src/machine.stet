@@ -37,3 +37,7 @@ pub type Activity =
   | cart_stopped
   | dryer_full
   | dryer_stopped
+
+pub spec fn Activity.is_waiting_for_cart(self) -> Bool {
+  self is :no_cart_sent | :carts_busy | :cart_stopped | :dryer_full | :dryer_stopped
+}
