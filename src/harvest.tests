@@ -130,3 +130,15 @@ test "whatever the orders, grain only leaves a tank for a cart in the same field
     expect unloading <= filling and cutting <= cut <= 300 * cutting
   }
 }
+
+test "a combine wears while it cuts, a cart on the road, and the dryer while it has grain" {
+  var harvest = harvest_with([[wet], []], [[wet], []]), minutes = Map<Machine, Int>()
+  for minute in 0..100 {
+    work = harvest.run_minute(Conditions { weather: fair, minute, stops: Stops() })
+    for machine in work.running { minutes.increment(machine) }
+  }
+
+  // The cart has made three trips of five minutes, and is two minutes home with its second load.
+  expect minutes.size == 3 and minutes[:combine(0)] == 70 and minutes[:cart(0)] == 17
+  expect 25 < minutes[:dryer] < 35
+}

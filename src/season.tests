@@ -137,3 +137,20 @@ test "only the hours that a machine would have worked count toward a breakdown's
   expect Cost { working_minutes: 90, kg: 27_000 }.kg_per_hour() == 18_000
   expect Cost {}.kg_per_hour() is none
 }
+
+test "one breakdown costs what a twin season with just that part new stores beyond it" {
+  var season = Season(6, 3), priced = 0
+  season.assign_sensibly()
+  while not season.is_over() {
+    evening = copy season
+    report = season.run_day()
+    for part, cost in report.cost_by_part {
+      var twin = copy evening
+      twin.workshop.renew([part])
+      expect cost.kg == twin.run_day().closing.stored - report.closing.stored
+      if cost.kg > 0 { priced += 1 }
+    }
+  }
+
+  expect priced >= 3
+}

@@ -125,6 +125,13 @@ try:
     assert end["breakdown_cost"]["tons"] == sum(each["breakdown_cost"]["tons"] for each in reports) > 0
     assert reports == [call(tokens[5], "GET", f"{path}/days/{day}/report") for day in range(1, 7)]
 
+    # One member fills their quota with the largest co-ops, and has a day run in each.
+    for _ in range(49):
+        coop = call(tokens[0], "POST", "/coops", {"name": "Another", "farms": 6})
+        plan(tokens[:1], f"/coops/{coop['id']}", coop)
+        run_day(tokens[:1], f"/coops/{coop['id']}", 1)
+    assert [each.get("day") for each in call(tokens[0], "GET", "/coops")["coops"]] == [None] + [2] * 49
+
     server.terminate()
     assert server.wait(30) == 0
 finally:

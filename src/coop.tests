@@ -1,0 +1,29 @@
+const start = Moment.epoch()
+const order = Order.assign(:cart(0), [0])
+
+fn anns_coop() -> Coop {
+  Coop(Terms { name: "Valley", farms: 2, seed: 1, evening_minutes: 60 }, "ann", "Ann", start)
+}
+
+test "the plan closes on time, even if the server is late in running the day" {
+  var coop = anns_coop()
+  coop.change_plan(1, order, start + 1h - 1ms)
+  expect coop.change_plan(1, order, start + 1h) fails error.Error { status: 409, .. }
+  expect coop.agree("ann", 1, 2, start + 1h) fails error.Error { status: 409, .. }
+}
+
+test "an agreed plan stays closed if the clock is set back" {
+  var coop = anns_coop()
+  coop.agree("ann", 1, 1, start + 30m)
+  expect coop.runs_at() == start + 30m
+  expect coop.change_plan(1, order, start) fails error.Error { status: 409, .. }
+}
+
+test "a newcomer has to agree too, and agreeing twice doesn't stand in for them" {
+  var coop = anns_coop()
+  coop.join("bo", "Bo")
+  for _ in 0..2 { coop.agree("ann", 1, 1, start) }
+  expect coop.is_open(start)
+  coop.agree("bo", 1, 1, start)
+  expect not coop.is_open(start)
+}
