@@ -14,3 +14,18 @@
 5. A day doesn't run early unless every one of us agreed to the plan as it stands.
 6. Only our co-op's neighbors can see it or give it orders.
 7. The timeline explains every minute of each combine's working day.
+
+## Other rules that a player would notice
+- A day runs from 08:00 to 08:00. Carts and the dryer work on through the night, and a timeline ends when cutting does.
+- The whole forecast is known from the start, and is always right.
+- There are two combines and three carts for two or three farms, three and five for four farms, and four and six for more. The crop and the dryer grow with the combines.
+- One player can play alone, since every farm's fields are in the co-op whether or not someone has joined for it.
+- The first evening starts when the co-op is founded. Each later one is counted from when the last day ran, so an outage runs at most one day unplanned.
+- A newcomer may join at any time while a farm is free. The invitation changes whenever someone leaves, and the last to leave deletes the co-op and its reports.
+- A member is in at most 50 co-ops, finished ones included.
+- The first day has no breakdowns, since no report came before it. A part only wears while its machine works, and the life in the handbook counts from its symptom's first report.
+- The mechanic takes at most six inspections a day, in the order that they were booked. Repairs don't wait for the mechanic, and are all done by the next 08:00.
+- A part that's been inspected or repaired lasts the rest of the season.
+- Grain is two points damper for two hours after the dew lifts. It only spoils by heat in the dryer's bin.
+- A breakdown's cost is for its own day, even if the co-op catches up later, and may be slightly negative. The costs of single breakdowns needn't add up to the day's, which is from a run with none at all.
+- A cost per hour only counts hours up to the end of cutting, except for the dryer's.
