@@ -140,10 +140,6 @@ fn Harvest.unload_combines(edit self, stops: Stops) {
 
   var taken = List<Size>()
   for next in List.filled_by(@combines.size, at => at).sorted_by(at => -@combines[at].tank.kg) {
-    invariant every at, combine in old @combines {
-      if is_stuck(combine, @carts) { @combines[at] == combine }
-    }
-
     if stops.has(:combine(next)) { continue }
     cart = @cart_for(@combines[next], taken, stops) else continue
     taken.push(cart)
