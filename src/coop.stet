@@ -66,6 +66,8 @@ fn Terms.new_evening(self, now: Moment) -> Evening { :open(now + 1m * @evening_m
 fn new_invitation() -> Text { codec.hex(Random.bytes(16)) }
 
 pub fn Coop.has_neighbor(self, member: Str) -> Bool {
+  claim result == any neighbor in @neighbors { neighbor.member == member }
+
   @neighbors.any(neighbor => neighbor.member == member)
 }
 

@@ -34,6 +34,10 @@ pub type Season {
 }
   claim @forecast.size == season_days and @days_run <= season_days
   claim every at, weather in @forecast { weather.day == at + 1 }
+  // Between days, the symptoms stay as the last report gave them.
+  claim every method except [run_day] {
+    @days_run == old @days_run and @workshop.symptoms == old @workshop.symptoms
+  }
 
 pub Season is Equal, store.Row
 
@@ -60,8 +64,6 @@ pub fn Season.next_day(self) -> Day? {
 pub type Order = assign(machine: Machine, route: List<Size>) | book(Part) | cancel(Part)
 
 pub fn Season.obey(edit self, order: Order) {
-  claim @days_run == old @days_run and @workshop.symptoms == old @workshop.symptoms
-
   match order {
     :assign(machine, route) => @harvest.assign(machine, route)
     :book(part) => @workshop.book(part)

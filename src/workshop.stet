@@ -45,6 +45,8 @@ pub type Workshop {
 pub Workshop is Equal, store.Row
 
 pub fn shows(symptoms: [Symptom], part: Part) -> Bool {
+  claim result == any symptom in symptoms { symptom.part == part }
+
   symptoms.any(symptom => symptom.part == part)
 }
 
