@@ -204,6 +204,7 @@ test "a day runs when its evening is up, and an outage only costs one evening" w
 }
 
 test "whatever fails, an agreed day runs exactly once" with scenarios {
+  set_time_limit(120s)
   with_server(() => {
     ann = sign_up("ann")
     coop = found_coop(ann)
