@@ -14,6 +14,7 @@
 5. A day doesn't run early unless every one of us agreed to the plan as it stands.
 6. Only our co-op's neighbors can see it or give it orders.
 7. The timeline explains every minute of each combine's working day.
+8. Nothing that we're sent says whether a noise is harmless, or how long its part has left, until it fails or is inspected. Its loudness is the only hint.
 
 ## Other rules that a player would notice
 - A day runs from 08:00 to 08:00. Carts and the dryer work on through the night, and a timeline ends when cutting does.

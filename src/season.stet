@@ -111,7 +111,7 @@ pub fn Season.run_day(edit self) -> Report {
   @days_run += 1
 
   stored = @harvest.yard.stored
-  total_cost = morning.cost_of(breakdowns, morning.workshop.symptoms.map(each => each.part), stored)
+  total_cost = morning.cost_of(breakdowns, [], stored)
   @breakdown_cost.working_minutes += total_cost.working_minutes
   @breakdown_cost.kg += total_cost.kg
   Report {
@@ -125,10 +125,10 @@ pub fn Season.run_day(edit self) -> Report {
     timelines,
     inspections,
     breakdowns,
-    cost_by_part: Map.of(
-      breakdowns,
-      each => (each.part, morning.cost_of([each], [each.part], stored)),
-    ),
+    cost_by_part: Map.of(breakdowns, each => {
+      others = breakdowns.map(other => other.part).filter(part => part != each.part)
+      (each.part, morning.cost_of([each], others, stored))
+    }),
     total_cost,
     symptoms: @workshop.symptoms,
   }
@@ -142,12 +142,13 @@ data Morning {
   inspections: List<Inspection>,
 }
 
-// Runs the day again with new parts, so that these breakdowns don't happen, and compares it with
-// what was really `stored`.
-fn Morning.cost_of(self, breakdowns: [Breakdown], renewed: [Part], stored: Kg) -> Cost {
+// Runs the day again so that these breakdowns don't happen, and compares it with what was really
+// `stored`. Every noisy part is new but those that are `still_worn`. A part that really lasted the
+// day mustn't fail in the extra hours of work, or the cost would give away how long it has left.
+fn Morning.cost_of(self, breakdowns: [Breakdown], still_worn: [Part], stored: Kg) -> Cost {
   if breakdowns.is_empty() { return Cost {} }
   var harvest = copy @harvest, workshop = copy @workshop
-  workshop.renew(renewed)
+  workshop.renew(@workshop.symptoms.map(each => each.part).filter(part => not still_worn.has(part)))
   _ = work_day(edit harvest, edit workshop, @weather, @inspections)
   Cost {
     working_minutes: breakdowns.sum(breakdown => working_minutes(breakdown, @weather)),

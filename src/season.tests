@@ -1,5 +1,5 @@
 import ./parts { Part }
-import ./workshop { Loudness }
+import ./workshop { Loudness, set_lives }
 
 // Sends each combine through its share of the fields, driest first, with the carts spread among
 // them.
@@ -138,7 +138,7 @@ test "only the hours that a machine would have worked count toward a breakdown's
   expect Cost {}.kg_per_hour() is none
 }
 
-test "one breakdown costs what a twin season with just that part new stores beyond it" {
+test "one breakdown costs what a twin season with just the day's other failures stores beyond it" {
   var season = Season(6, 3), priced = 0
   season.assign_sensibly()
   while not season.is_over() {
@@ -146,6 +146,7 @@ test "one breakdown costs what a twin season with just that part new stores beyo
     report = season.run_day()
     for part, cost in report.cost_by_part {
       var twin = copy evening
+      set_lives(edit twin.workshop, none, kept: report.cost_by_part.keys())
       twin.workshop.renew([part])
       expect cost.kg == twin.run_day().closing.stored - report.closing.stored
       if cost.kg > 0 { priced += 1 }
@@ -153,4 +154,15 @@ test "one breakdown costs what a twin season with just that part new stores beyo
   }
 
   expect priced >= 3
+}
+
+test "a report is the same whether or not the noises that didn't fail are harmless" {
+  var season = Season(3, u32(each(0..12)))
+  season.assign_sensibly()
+  while not season.is_over() {
+    var twin = copy season
+    report = season.run_day()
+    set_lives(edit twin.workshop, none, kept: report.breakdowns.map(breakdown => breakdown.part))
+    expect twin.run_day() == report
+  }
 }

@@ -91,3 +91,14 @@ test "the mechanic takes six bookings, and canceling one makes room" {
 }
 
 expect PartKind.all.all(kind => max_inspections * (kind.inspect + kind.replace) <= minutes_per_day)
+
+// Changes the secret of every noise but those of the `kept` parts, and nothing that can be heard.
+pub fn set_lives(edit workshop: Workshop, life: Size?, kept: [Part] = []) {
+  for edit each in workshop.fitted {
+    if kept.has(each.part) { continue }
+    match edit each.condition {
+      :sound => {}
+      :wearing(_, noise) | :noisy(_, noise) => noise.life = life
+    }
+  }
+}
