@@ -1,18 +1,12 @@
 // The routes for planning a day and reading its report, and the task that runs it.
-import error
 import json { Json }
 import server/http { Request, Response, SignedIn }
-import server/saved_state { Tx }
 import server/verbs { Verbs }
-import ./coop { Coop }
-import ./harvest { RouteRefusal }
-import ./parts { Part, parts_of }
+import ./plan { PlanChange }
 import ./report_view { ReportView }
-import ./season { Order }
 import ./state { database, run_days }
 import ./views { CoopView }
 import ./weather { Day }
-import ./workshop { BookingRefusal }
 
 pub fn add_routes(edit router: http.Router<Text>) {
   router.write("PUT /coops/:id/days/:day/machines/:machine", assign)
@@ -33,12 +27,7 @@ fn assign(
   machine: Str,
   sent: Assignment,
 ) -> Response {
-  change_coop(caller, request, id, (coop, tx) => {
-    harvest = coop.season.harvest
-    assigned = error.found(harvest.find_machine(machine))
-    route = sent.fields.map(name => harvest.find_field(name) else fail route_error(:no_such_field))
-    give_order(edit coop, day, :assign(assigned, route), tx)
-  })
+  change_plan(caller, request, id, day, :assign(machine, sent.fields))
 }
 
 fn book(
@@ -49,9 +38,7 @@ fn book(
   machine: Str,
   part: Str,
 ) -> Response {
-  change_coop(caller, request, id, (coop, tx) => {
-    give_order(edit coop, day, :book(find_part(coop, machine, part)), tx)
-  })
+  change_plan(caller, request, id, day, :book(machine, part))
 }
 
 fn cancel(
@@ -62,20 +49,13 @@ fn cancel(
   machine: Str,
   part: Str,
 ) -> Response {
-  change_coop(caller, request, id, (coop, tx) => {
-    give_order(edit coop, day, :cancel(find_part(coop, machine, part)), tx)
-  })
-}
-
-fn find_part(coop: Coop, machine: Str, name: Str) -> Part {
-  parts = parts_of(error.found(coop.season.harvest.find_machine(machine)))
-  error.found(parts.first_where(part => part.kind.name == name))
+  change_plan(caller, request, id, day, :cancel(machine, part))
 }
 
 data Agreement is Json { revision: Int }
 
 fn agree(caller: SignedIn<Text>, request: Request, id: Str, day: Day, sent: Agreement) -> Response {
-  change_coop(caller, request, id, (coop, tx) => coop.agree(tx.user_id, day, sent.revision, tx.now))
+  change_plan(caller, request, id, day, :agree(sent.revision))
 }
 
 fn show_report(caller: SignedIn<Text>, request: Request, id: Str, day: Day) -> ReportView {
@@ -85,38 +65,16 @@ fn show_report(caller: SignedIn<Text>, request: Request, id: Str, day: Day) -> R
 }
 
 // Every change to a plan responds with the whole co-op, so a player sees the others' orders too.
-fn change_coop(
+fn change_plan(
   caller: SignedIn<Text>,
   request: Request,
   id: Str,
-  change: fn(edit Coop, Tx) fails error.Error,
+  day: Day,
+  change: PlanChange,
 ) -> Response {
   database.write(request, caller, (state, tx) => {
-    http.json_of(200, CoopView.of(id, state.change_coop(tx, id, coop => change(edit coop, tx))))
+    changed =
+      state.change_coop(tx, id, coop => plan.apply(edit coop, tx.user_id, day, change, tx.now))
+    http.json_of(200, CoopView.of(id, changed))
   })
-}
-
-fn give_order(edit coop: Coop, day: Day, order: Order, tx: Tx) {
-  coop.change_plan(day, order, tx.now) catch e {
-    fail match e {
-      RouteRefusal(why) => route_error(why)
-      BookingRefusal(why) => booking_error(why)
-      error.Error(other) => other
-    }
-  }
-}
-
-fn route_error(why: RouteRefusal) -> error.Error {
-  match why {
-    :dryer_stays => error.bad_request("The dryer stays in the yard.", code: "dryer_stays")
-    :no_such_field => error.bad_request("This co-op has no such field.", code: "no_such_field")
-    :field_repeated => error.bad_request("A field is listed twice.", code: "field_repeated")
-  }
-}
-
-fn booking_error(why: BookingRefusal) -> error.Error {
-  match why {
-    :no_symptom => error.conflict("That part has no symptom.", code: "no_symptom")
-    :mechanic_busy => error.conflict("The mechanic's day is full.", code: "mechanic_busy")
-  }
 }
