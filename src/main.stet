@@ -13,6 +13,7 @@ import ./accounts
 import ./coop_routes
 import ./day_routes
 import ./handbook
+import ./secrecy
 import ./state { database }
 
 fn add_routes(edit router: http.Router<Text>) {
