@@ -1,3 +1,6 @@
+import ./season { set_season_secrets }
+import ./workshop { Secret }
+
 const start = Moment.epoch()
 const order = Order.assign(:cart(0), [0])
 
@@ -26,4 +29,8 @@ test "a newcomer has to agree too, and agreeing twice doesn't stand in for them"
   expect coop.is_open(start)
   coop.agree("bo", 1, 1, start)
   expect not coop.is_open(start)
+}
+
+pub fn set_coop_secrets(edit coop: Coop, secret: Secret) {
+  set_season_secrets(edit coop.season, secret)
 }

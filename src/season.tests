@@ -1,5 +1,5 @@
 import ./parts { Part }
-import ./workshop { Loudness, set_lives }
+import ./workshop { Loudness, Secret, set_secrets }
 
 // Sends each combine through its share of the fields, driest first, with the carts spread among
 // them.
@@ -146,7 +146,7 @@ test "one breakdown costs what a twin season with just the day's other failures 
     report = season.run_day()
     for part, cost in report.cost_by_part {
       var twin = copy evening
-      set_lives(edit twin.workshop, none, kept: report.cost_by_part.keys())
+      set_secrets(edit twin.workshop, :harmless, kept: report.cost_by_part.keys())
       twin.workshop.renew([part])
       expect cost.kg == twin.run_day().closing.stored - report.closing.stored
       if cost.kg > 0 { priced += 1 }
@@ -162,7 +162,15 @@ test "a report is the same whether or not the noises that didn't fail are harmle
   while not season.is_over() {
     var twin = copy season
     report = season.run_day()
-    set_lives(edit twin.workshop, none, kept: report.breakdowns.map(breakdown => breakdown.part))
+    set_secrets(
+      edit twin.workshop,
+      :harmless,
+      kept: report.breakdowns.map(breakdown => breakdown.part),
+    )
     expect twin.run_day() == report
   }
+}
+
+pub fn set_season_secrets(edit season: Season, secret: Secret) {
+  set_secrets(edit season.workshop, secret)
 }

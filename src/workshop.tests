@@ -92,13 +92,28 @@ test "the mechanic takes six bookings, and canceling one makes room" {
 
 expect PartKind.all.all(kind => max_inspections * (kind.inspect + kind.replace) <= minutes_per_day)
 
+// A part with either of these lives still outlasts a usual day.
+pub type Secret = harmless | long_life | longest_life
+
 // Changes the secret of every noise but those of the `kept` parts, and nothing that can be heard.
-pub fn set_lives(edit workshop: Workshop, life: Size?, kept: [Part] = []) {
+pub fn set_secrets(edit workshop: Workshop, secret: Secret, kept: [Part] = []) {
   for edit each in workshop.fitted {
     if kept.has(each.part) { continue }
     match edit each.condition {
       :sound => {}
-      :wearing(_, noise) | :noisy(_, noise) => noise.life = life
+      :wearing(_, noise) | :noisy(_, noise) => noise.life = match secret {
+        :harmless => none
+        :long_life => each.part.kind.longest * 4 / 5
+        :longest_life => each.part.kind.longest
+      }
     }
   }
+}
+
+pub fn lives_left(workshop: Workshop) -> List<Size> {
+  workshop.fitted.filter_map(each => if each.condition is :noisy(_, noise) {
+    noise.life
+  } else {
+    none
+  })
 }
