@@ -46,6 +46,7 @@ pub type Coop {
       @evening == old @evening and @season == old @season
     }
   }
+  claim every method except [run_day] { @season.account() == (old @season).account() }
 
 pub Coop is Equal, store.Row
 
@@ -150,6 +151,7 @@ fn Coop.close_if_agreed(edit self, now: Moment) {
 // The next evening counts from now, so that an outage doesn't cost the players their turns.
 pub fn Coop.run_day(edit self, now: Moment) -> Report {
   require not @is_open(now) and not @season.is_over()
+  claim result.opening == (old @season).account() and result.closing == @season.account()
 
   report = @season.run_day()
   @revision += 1

@@ -26,6 +26,11 @@ pub type Harvest {
   claim every method {
     @crop == old @crop and @combines.size == (old @combines).size
   }
+  claim every method {
+    @fields.size == (old @fields).size
+      and @yard.stored >= old @yard.stored
+      and @yard.heated >= old @yard.heated
+  }
 
 pub Harvest is Equal, store.Row
 

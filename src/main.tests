@@ -13,9 +13,9 @@ import server/scenarios {
   Reply, TestClient, anonymous, as_user, day, kill, power_loss, start, wait,
 }
 
-fn with_server(scenario: fn()) { scenarios.run(main, scenario) }
+pub fn with_server(scenario: fn()) { scenarios.run(main, scenario) }
 
-fn sign_up(name: Str) -> TestClient {
+pub fn sign_up(name: Str) -> TestClient {
   as_user(name).with_login(anonymous().post("/join", "name={name}&password={name}+password", :form))
 }
 
@@ -30,7 +30,7 @@ fn invite(neighbor: TestClient, coop: Str, newcomer: TestClient) -> Reply {
 }
 
 // Agrees to the plan as it is now.
-fn agree(neighbor: TestClient, coop: Str) -> Reply {
+pub fn agree(neighbor: TestClient, coop: Str) -> Reply {
   seen = neighbor.get(coop)
   body = json.object().put("revision", seen.int_at("revision")).finish()
   neighbor.put("{coop}/days/{seen.int_at("day")}/ready", body)

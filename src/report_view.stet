@@ -27,6 +27,16 @@ pub data ReportView is Json {
 
 // `coop` only supplies names.
 pub fn ReportView.of(report: Report, coop: Coop) -> ReportView {
+  claim result.grain.shows(report.closing)
+  claim result.saved_tons.units == report.closing.stored - report.opening.stored
+  claim result.spoiled_tons.units
+    == report.closing.heated
+      + report.closing.lost_to_rain
+      - report.opening.heated
+      - report.opening.lost_to_rain
+  claim result.cut_tons.units == report.cut_by_field.sum()
+  claim result.cut_tons.units == result.fields.sum(field => field.cut_tons.units)
+
   var fields = List<CutView>()
   for at, kg in report.cut_by_field {
     if kg > 0 {

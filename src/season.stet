@@ -38,11 +38,14 @@ pub type Season {
   claim every method except [run_day] {
     @days_run == old @days_run and @workshop.symptoms == old @workshop.symptoms
   }
+  // Nor does any grain move, so a day opens with the account that the last one closed with.
+  claim every method except [run_day] { @account() == (old self).account() }
 
 pub Season is Equal, store.Row
 
 pub fn Season.new(farms: FarmCount, seed: u32) -> Season {
   claim result.days_run == 0 and result.workshop.symptoms.is_empty()
+  claim result.account().standing == result.account().crop
 
   var rng = random.new(seed), forecast = List<Weather>()
   for day in 1..season_days + 1 { forecast.push(Weather.draw(day, edit rng)) }
@@ -74,6 +77,15 @@ pub fn Season.obey(edit self, order: Order) {
 // The rain takes whatever isn't in the store by the morning after it.
 pub fn Season.account(self) -> Account {
   claim result.adds_up() and result.crop == @harvest.crop and result.stored == @harvest.yard.stored
+  claim result.heated == @harvest.yard.heated
+  claim if @days_run < season_days {
+    result.standing == @harvest.fields.sum(field => field.standing)
+      and result.in_tanks == @harvest.combines.sum(combine => combine.tank.kg)
+      and result.in_carts == @harvest.carts.sum(cart => cart.load.kg)
+      and result.at_dryer == @harvest.yard.bin.kg
+  } else {
+    result.lost_to_rain == result.crop - result.stored - result.heated
+  }
 
   Harvest { crop, fields, combines, carts, yard } = @harvest
   standing = fields.sum(field => field.standing)
@@ -92,6 +104,16 @@ pub fn Season.run_day(edit self) -> Report {
   claim @days_run == old @days_run + 1 and result.weather.day == @days_run
   claim result.opening.adds_up() and result.closing.adds_up()
   claim result.closing.crop == result.opening.crop
+  claim result.opening == (old self).account() and result.closing == @account()
+
+  // Grain only moves forward, so a day never takes back what an earlier one saved.
+  claim result.closing.stored >= result.opening.stored
+  claim result.closing.spoiled() >= result.opening.spoiled()
+  claim result.cut_by_field.size == @harvest.fields.size
+  claim every at, kg in result.cut_by_field {
+    kg == (old @harvest.fields)[at].standing - @harvest.fields[at].standing
+  }
+
   claim result.timelines.size == @harvest.combines.size
   claim every timeline in result.timelines { timeline.minutes() == result.weather.cutting_ends }
 
@@ -169,6 +191,8 @@ fn work_day(
   inspections: [Inspection],
 ) -> (List<Timeline>, List<Breakdown>) {
   claim harvest.crop == old harvest.crop and result.0.size == harvest.combines.size
+  claim harvest.yard.stored >= old harvest.yard.stored
+    and harvest.yard.heated >= old harvest.yard.heated
   claim every timeline in result.0 { timeline.minutes() == weather.cutting_ends }
   claim every breakdown in result.1 { shows(old workshop.symptoms, breakdown.part) }
 

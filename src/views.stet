@@ -3,7 +3,7 @@
 import json { Json }
 import ./coop { Coop }
 import ./field { Field, farm_names }
-import ./grain { Tons, tons }
+import ./grain { Grain, Tons, tons }
 import ./harvest { Harvest }
 import ./machine { Machine }
 import ./report { Account, Cost }
@@ -14,6 +14,8 @@ import ./workshop { Loudness, Symptom }
 pub data CoopSummary is Json { id: Text, name: Text, day: Int?, saved_tons: Tons }
 
 pub fn CoopSummary.of(id: Str, coop: Coop) -> CoopSummary {
+  claim result.saved_tons.units == coop.season.harvest.yard.stored
+
   saved_tons = tons(coop.season.account().stored)
   CoopSummary { id, name: coop.terms.name, day: coop.season.next_day(), saved_tons }
 }
@@ -38,6 +40,34 @@ pub data CoopView is Json {
 pub fn CoopView.of(id: Str, coop: Coop) -> CoopView {
   // The seed would let a player try the season out ahead of time.
   claim if result.seed is not none { coop.season.is_over() }
+
+  // Each amount of grain is shown under the name of the place where it is.
+  spec harvest = coop.season.harvest
+  claim result.grain.shows(coop.season.account())
+  claim result.fields.size == harvest.fields.size
+  claim every at, field in harvest.fields {
+    result.fields[at].name == field.name
+      and result.fields[at].uncut_tons.units == field.standing
+      and result.fields[at].crop_tons.units == field.crop
+  }
+
+  claim result.machines.size == harvest.combines.size + harvest.carts.size + 1
+  claim every at, combine in harvest.combines {
+    result.machines[at].shows(:combine(at), combine.tank)
+  }
+
+  claim every at, cart in harvest.carts {
+    result.machines[harvest.combines.size + at].shows(:cart(at), cart.load)
+  }
+
+  claim result.machines[result.machines.size - 1].shows(:dryer, harvest.yard.bin)
+
+  // A player who adds up the fields, the machines and the store finds the whole crop.
+  claim result.grain.crop_tons.units
+    == result.fields.sum(field => field.uncut_tons.units)
+      + result.machines.sum(machine => machine.holds_tons.units)
+      + result.grain.saved_tons.units
+      + result.grain.spoiled_by_heat_tons.units
 
   season = coop.season
   CoopView {
@@ -103,6 +133,10 @@ fn FieldView.of(field: Field, day: Day?) -> FieldView {
 
 pub data MachineView { name: Text, fields: List<Text>, holds_tons: Tons }
 
+spec fn MachineView.shows(self, machine: Machine, held: Grain) -> Bool {
+  @name == machine.label() and @holds_tons.units == held.kg
+}
+
 fn MachineView.of(machine: Machine, harvest: Harvest) -> MachineView {
   (route, held) = match machine {
     :combine(at) => (copy harvest.combines[at].route, harvest.combines[at].tank)
@@ -157,6 +191,7 @@ pub data AccountView {
 
 pub fn AccountView.of(account: Account) -> AccountView {
   claim if account.adds_up() { result.adds_up() }
+  claim result.shows(account)
 
   AccountView {
     crop_tons: tons(account.crop),
@@ -168,6 +203,17 @@ pub fn AccountView.of(account: Account) -> AccountView {
     spoiled_by_heat_tons: tons(account.heated),
     spoiled_by_rain_tons: tons(account.lost_to_rain),
   }
+}
+
+pub spec fn AccountView.shows(self, account: Account) -> Bool {
+  @crop_tons.units == account.crop
+    and @standing_tons.units == account.standing
+    and @in_tanks_tons.units == account.in_tanks
+    and @in_carts_tons.units == account.in_carts
+    and @at_dryer_tons.units == account.at_dryer
+    and @saved_tons.units == account.stored
+    and @spoiled_by_heat_tons.units == account.heated
+    and @spoiled_by_rain_tons.units == account.lost_to_rain
 }
 
 spec fn AccountView.adds_up(self) -> Bool {

@@ -1,0 +1,113 @@
+// Plays whole seasons over HTTP, and checks them with nothing but what a player is sent. The types
+// here aren't the server's, so a renamed or misplaced field is noticed.
+import json { Json }
+import server/scenarios { TestClient, wait }
+import ./main { agree, sign_up, with_server }
+
+with scenarios
+
+// In the last three, a breakdown leaves grain in a cart overnight, which is rare.
+const seeds = [1, 2, 3, 21, 29, 33]
+
+type Tons = Decimal(3)
+
+data SentCoop is Json { fields: List<SentField>, machines: List<SentMachine>, grain: SentGrain }
+data SentField { name: Text, crop_tons: Tons, uncut_tons: Tons }
+data SentMachine { name: Text, holds_tons: Tons }
+
+data SentGrain {
+  crop_tons: Tons,
+  standing_tons: Tons,
+  in_tanks_tons: Tons,
+  in_carts_tons: Tons,
+  at_dryer_tons: Tons,
+  saved_tons: Tons,
+  spoiled_by_heat_tons: Tons,
+  spoiled_by_rain_tons: Tons,
+}
+
+data SentReport is Json {
+  cut_tons: Tons,
+  saved_tons: Tons,
+  spoiled_tons: Tons,
+  grain: SentGrain,
+  fields: List<SentCut>,
+}
+
+data SentCut { name: Text, cut_tons: Tons }
+
+// A day's report, with the co-op as it was on the evenings before and after.
+data Played { before: SentCoop, report: SentReport, after: SentCoop }
+
+// Every machine gets all of the fields, and each combine starts at a different one. But no cart is
+// sent to alder-river, so a combine that gets there is left with a full tank.
+fn plan(player: TestClient, coop: Str) {
+  seen = json.decode<SentCoop>(player.get(coop).body)
+  fields = seen.fields.map(field => field.name)
+  combines = seen.machines.count(machine => machine.name.starts_with("combine"))
+  for at, machine in seen.machines[..seen.machines.size - 1] {
+    first = at % combines * fields.size / combines
+    var route = fields[first..] + fields[..first]
+    if machine.name.starts_with("cart") { route.retain(field => field != "alder-river") }
+    body = json.object().put("fields", route).finish()
+    expect player.put("{coop}/days/1/machines/{machine.name}", body).status() == 200
+  }
+}
+
+fn play_season(player: TestClient, seed: Int) -> List<Played> {
+  terms = json.object().put("name", "Valley").put("farms", 4).put("seed", seed).finish()
+  coop = "/coops/{player.post("/coops", terms).text_at("id")}"
+  plan(player, coop)
+  var days = List<Played>()
+  for day in 1..=6 {
+    before = json.decode<SentCoop>(player.get(coop).body)
+    expect agree(player, coop).status() == 200
+    wait(2s)
+    report = json.decode<SentReport>(player.get("{coop}/days/{day}/report").body)
+    days.push(Played { before, report, after: json.decode<SentCoop>(player.get(coop).body) })
+  }
+
+  days
+}
+
+fn SentCoop.held_by(self, kind: Str) -> Int {
+  @machines.filter(each => each.name.starts_with(kind)).sum(each => each.holds_tons.units)
+}
+
+fn SentGrain.spoiled(self) -> Tons { @spoiled_by_heat_tons + @spoiled_by_rain_tons }
+
+test "the fields and the machines hold what the account says, and each day carries on from the last" {
+  with_server(() => {
+    ann = sign_up("ann")
+    days = seeds.flat_map(seed => play_season(ann, seed))
+    for at, day in days {
+      Played { before, report, after } = day
+      grain = after.grain
+      expect report.grain == grain
+      expect report.saved_tons == grain.saved_tons - before.grain.saved_tons
+      expect report.spoiled_tons == grain.spoiled() - before.grain.spoiled()
+      expect report.cut_tons.units == report.fields.sum(field => field.cut_tons.units)
+      expect grain.crop_tons.units == after.fields.sum(field => field.crop_tons.units)
+      for number, field in after.fields {
+        cut = report.fields.first_where(each => each.name == field.name)?.cut_tons
+          else Tons.units(0)
+        expect field.uncut_tons == before.fields[number].uncut_tons - cut
+      }
+
+      uncut = after.fields.sum(field => field.uncut_tons.units)
+      found = [uncut, after.held_by("combine"), after.held_by("cart"), after.held_by("dryer")]
+      listed = [grain.standing_tons, grain.in_tanks_tons, grain.in_carts_tons, grain.at_dryer_tons]
+      if at % 6 < 5 {
+        expect listed.map(each => each.units) == found and grain.spoiled_by_rain_tons.units == 0
+      } else {
+        expect listed.all(each => each.units == 0)
+          and grain.spoiled_by_rain_tons.units == found.sum()
+      }
+    }
+
+    // Some morning finds grain in each kind of place, or the test would show nothing about it.
+    expect days.any(day => day.after.grain.in_tanks_tons.units > 0)
+    expect days.any(day => day.after.grain.in_carts_tons.units > 0)
+    expect days.any(day => day.after.grain.at_dryer_tons.units > 0)
+  })
+}
