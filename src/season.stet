@@ -75,17 +75,23 @@ pub fn Season.obey(edit self, order: Order) {
 }
 
 // The rain takes whatever isn't in the store by the morning after it.
+pub spec fn Season.has_account(self, account: Account) -> Bool {
+  account.adds_up()
+    and account.crop == @harvest.crop
+    and account.stored == @harvest.yard.stored
+    and account.heated == @harvest.yard.heated
+    and if @days_run < season_days {
+      account.standing == @harvest.fields.sum(field => field.standing)
+        and account.in_tanks == @harvest.combines.sum(combine => combine.tank.kg)
+        and account.in_carts == @harvest.carts.sum(cart => cart.load.kg)
+        and account.at_dryer == @harvest.yard.bin.kg
+    } else {
+      account.lost_to_rain == account.crop - account.stored - account.heated
+    }
+}
+
 pub fn Season.account(self) -> Account {
-  claim result.adds_up() and result.crop == @harvest.crop and result.stored == @harvest.yard.stored
-  claim result.heated == @harvest.yard.heated
-  claim if @days_run < season_days {
-    result.standing == @harvest.fields.sum(field => field.standing)
-      and result.in_tanks == @harvest.combines.sum(combine => combine.tank.kg)
-      and result.in_carts == @harvest.carts.sum(cart => cart.load.kg)
-      and result.at_dryer == @harvest.yard.bin.kg
-  } else {
-    result.lost_to_rain == result.crop - result.stored - result.heated
-  }
+  claim @has_account(result)
 
   Harvest { crop, fields, combines, carts, yard } = @harvest
   standing = fields.sum(field => field.standing)

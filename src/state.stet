@@ -124,7 +124,13 @@ fn run_day(edit state: State, edit tx: Tx, id: Str) {
 // The library calls this as the member whose account was deleted.
 pub fn State.remove_member(edit self, edit tx: Tx, _member_id: Str) {
   State { coops: _, reports: _ } = self  // A new table won't compile until it's listed here.
-  for id in @coops.all_with_key(it => it.member, tx.user_id).keys() { @leave(tx, id) }
+  for id in @coops.all_with_key(it => it.member, tx.user_id).keys() {
+    invariant every key: (Text, Int) {
+      @reports.row(key) is none or identical(@reports.row(key), (old self).reports.row(key))
+    }
+
+    @leave(tx, id)
+  }
 }
 
 pub State is saved_state.Stored {
@@ -142,7 +148,9 @@ pub State is saved_state.Stored {
         or (days_run(now) > days_run(was) and now?.neighbors == was?.neighbors)
     })
 
-    tx.guard_rule("only a neighbor changes a co-op, apart from running its days", by_neighbor)
+    kept_by_neighbor =
+      tx.keeps_rule("only a neighbor changes a co-op, apart from running its days", by_neighbor)
+    proved require kept_by_neighbor
 
     in_turn = coops.all_changes(before.coops, (id, was, now) => {
       now is none
@@ -152,13 +160,30 @@ pub State is saved_state.Stored {
           and reports.has((id, days_run(now))))
     })
 
-    tx.guard_rule("days run in order, each after its evening and with a report", in_turn)
+    kept_in_turn =
+      tx.keeps_rule("days run in order, each after its evening and with a report", in_turn)
+    proved require kept_in_turn
 
     are_final = reports.all_changes(before.reports, ((id, _), was, now) => {
       was is none or (now is none and not coops.has(id))
     })
 
-    tx.guard_rule("a report never changes, and lasts as long as its co-op", are_final)
+    kept_are_final =
+      tx.keeps_rule("a report never changes, and lasts as long as its co-op", are_final)
+    proved require kept_are_final
+
+    carries_on = coops.all_changes(before.coops, (id, was, now) => {
+      opening = was?.season.account() else return true
+      closing = now?.season.account() else return true
+      if days_run(now) == days_run(was) { return closing == opening }
+      reports.get((id, days_run(now))) is some(report)
+        and report.opening == opening
+        and report.closing == closing
+    })
+
+    kept_carries_on =
+      tx.keeps_rule("grain only moves when a day runs, and as its report says", carries_on)
+    proved require kept_carries_on
 
     were_warned = reports.all_changes(before.reports, ((id, day), _, now) => {
       report = now else return true
@@ -167,7 +192,39 @@ pub State is saved_state.Stored {
     })
 
     tx.guard_rule("a part only fails if the day before's report had its symptom", were_warned)
+
+    follow_on = reports.all_changes(before.reports, ((id, day), _, now) => {
+      report = now else return true
+      day == 1 or before.reports.get((id, day - 1))?.closing == report.opening
+    })
+
+    tx.guard_rule("a report opens with the account that the day before's closed with", follow_on)
+
+    // Those two rules are proved as well, from a fact about stored rows that every change keeps.
+    if not tx.skips_proof {
+      proved require if before.matches_reports() { after.matches_reports() }
+      proved require if before.matches_reports() { were_warned }
+      proved require if before.matches_reports() { follow_on }
+    }
   }
 }
+
+// Each co-op's symptoms and grain are as its latest report gave them.
+spec fn State.matches_reports(self) -> Bool {
+  every id: Text {
+    if @coops.row(id) is some(coop) {
+      season = coop.season
+      if season.days_run == 0 {
+        season.workshop.symptoms.is_empty()
+      } else {
+        @reports.row((id, season.days_run)) is some(report)
+          and report.symptoms == season.workshop.symptoms
+          and season.has_account(report.closing)
+      }
+    }
+  }
+}
+
+pub proof fn new_state_matches_reports() { claim State {}.matches_reports() }
 
 fn days_run(coop: Coop?) -> Int { coop?.season.days_run else 0 }

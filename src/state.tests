@@ -4,9 +4,9 @@ import ./coop { Terms }
 import ./parts { Part }
 import ./workshop { Breakdown }
 
-fn founded_by(member: Str) -> Coop {
+fn founded_by(member: Str, seed: u32 = 1) -> Coop {
   Coop(
-    Terms { name: "Valley", farms: 2, seed: 1, evening_minutes: 60 },
+    Terms { name: "Valley", farms: 2, seed, evening_minutes: 60 },
     member,
     member,
     Moment.epoch(),
@@ -79,6 +79,30 @@ test "a part only fails if the day before's report had its symptom" {
     run_at(edit state, 1)
     _ = state.reports.update(("valley", 1), report => report.breakdowns.push(belt))
   }, after_minutes: 60)
+}
+
+test "grain only moves when a day runs, and as its report says" {
+  before = with_anns_coop()
+  expect not is_allowed(
+    before,
+    "ann",
+    state => state.coops.put("valley", founded_by("ann", seed: 2)),
+  )
+  is_opening = each(true, false)
+  expect not is_allowed(before, "", state => {
+    run_at(edit state, 1)
+    _ = state.reports.update(("valley", 1), report => {
+      if is_opening { report.opening.stored += 1 } else { report.closing.stored += 1 }
+    })
+  }, after_minutes: 60)
+}
+
+test "a report opens with the account that the day before's closed with" {
+  var before = with_anns_coop()
+  run_at(edit before, 1)
+  expect is_allowed(before, "", state => run_at(edit state, 2), after_minutes: 120)
+  _ = before.reports.update(("valley", 1), report => report.closing.stored += 1)
+  expect not is_allowed(before, "", state => run_at(edit state, 2), after_minutes: 120)
 }
 
 test "a member is in at most 50 co-ops" {
