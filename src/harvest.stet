@@ -1,7 +1,7 @@
 // All of a co-op's grain and the machines that move it, a minute at a time.
 import server/store
 import ./cart { Cart }
-import ./combine { Combine, tank_kg }
+import ./combine { Combine, cut_kg_per_minute, tank_kg }
 import ./field { Field }
 import ./grain { Kg }
 import ./machine { Activity, Machine, Stops }
@@ -94,6 +94,15 @@ pub fn Harvest.run_minute(edit self, now: Conditions) -> Work {
     }
   }
 
+  // It's only said to be waiting for a cart if its tank is full, and only the combines that are
+  // said to be cutting take grain from a field.
+  claim every at, activity in result.activities {
+    if activity.is_waiting_for_cart() { @combines[at].tank.kg == tank_kg }
+  }
+
+  claim is_cut_by((old self).standing() - @standing(), result.activities.count_of(:cutting))
+  claim if not now.weather.is_fit_to_cut(now.minute) { not result.activities.has(:cutting) }
+
   var running = List<Machine>()
   if now.minute % 60 == 0 { @yard.heat() }
   if not now.stops.has(:dryer) and @yard.dry() { running.push(:dryer) }
@@ -112,6 +121,13 @@ pub fn Harvest.run_minute(edit self, now: Conditions) -> Work {
   }
 
   Work { activities, running }
+}
+
+pub spec fn Harvest.standing(self) -> Int { @fields.sum(field => field.standing) }
+
+// Each minute of cutting takes some grain, and at most a combine's rate.
+pub spec fn is_cut_by(kg: Int, minutes: Int) -> Bool {
+  minutes <= kg <= minutes * cut_kg_per_minute
 }
 
 spec fn is_stuck(combine: Combine, carts: [Cart]) -> Bool {
@@ -173,6 +189,13 @@ fn Harvest.run_combines(edit self, now: Conditions) -> List<Activity> {
     }
   }
 
+  claim every at, activity in result {
+    if activity.is_waiting_for_cart() { @combines[at].is_full() }
+  }
+
+  claim is_cut_by((old self).standing() - @standing(), result.count_of(:cutting))
+  claim if not now.weather.is_fit_to_cut(now.minute) { not result.has(:cutting) }
+
   var activities = List<Activity>()
   for at in 0..@combines.size { activities.push(@run_combine(at, now)) }
   activities
@@ -185,6 +208,8 @@ fn Harvest.run_combine(edit self, at: Size, now: Conditions) -> Activity {
   } else {
     not result.is_waiting_for_cart()
   }
+
+  claim is_cut_by((old self).standing() - @standing(), if result is :cutting { 1 } else { 0 })
 
   match now.stops.cause(:combine(at)) {
     some(:inspection) => return :inspection

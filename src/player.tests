@@ -32,7 +32,11 @@ data SentReport is Json {
   spoiled_tons: Tons,
   grain: SentGrain,
   fields: List<SentCut>,
+  combines: List<SentTimeline>,
 }
+
+data SentTimeline { name: Text, minutes: Map<Text, Int>, timeline: List<SentSpan> }
+data SentSpan { from: Text, to: Text, activity: Text }
 
 data SentCut { name: Text, cut_tons: Tons }
 
@@ -70,6 +74,11 @@ fn play_season(player: TestClient, seed: Int) -> List<Played> {
   days
 }
 
+fn play_seasons() -> List<List<Played>> {
+  ann = sign_up("ann")
+  seeds.map(seed => play_season(ann, seed))
+}
+
 fn SentCoop.held_by(self, kind: Str) -> Int {
   @machines.filter(each => each.name.starts_with(kind)).sum(each => each.holds_tons.units)
 }
@@ -78,8 +87,7 @@ fn SentGrain.spoiled(self) -> Tons { @spoiled_by_heat_tons + @spoiled_by_rain_to
 
 test "the fields and the machines hold what the account says, and each day carries on from the last" {
   with_server(() => {
-    ann = sign_up("ann")
-    days = seeds.flat_map(seed => play_season(ann, seed))
+    days = play_seasons().flat_map(season => season)
     for at, day in days {
       Played { before, report, after } = day
       grain = after.grain
@@ -109,5 +117,54 @@ test "the fields and the machines hold what the account says, and each day carri
     expect days.any(day => day.after.grain.in_tanks_tons.units > 0)
     expect days.any(day => day.after.grain.in_carts_tons.units > 0)
     expect days.any(day => day.after.grain.at_dryer_tons.units > 0)
+  })
+}
+
+// Counts from the start of the day.
+fn minute_of(time: Str) -> Int {
+  hours = time[..2].to_int() else panic("a time starts with its hour")
+  minutes = time[3..].to_int() else panic("a time ends with its minute")
+  (60 * (hours - 8) + minutes).floor_mod(24 * 60)
+}
+
+// Returns the activity of each minute.
+fn SentTimeline.played_back(self) -> List<Text> {
+  var activities = List<Text>()
+  for span in @timeline {
+    expect minute_of(span.from) == activities.size
+    activities.grow_to(minute_of(span.to), span.activity)
+  }
+
+  activities
+}
+
+test "the timelines explain what was cut, and a full combine that no cart reaches stays stopped" {
+  with_server(() => {
+    var stranded = 0
+    for day in play_seasons().flat_map(season => season) {
+      var cutting = 0
+      for at, combine in day.report.combines {
+        activities = combine.played_back()
+        expect combine.minutes.values().sum() == activities.size
+        for activity, minutes in combine.minutes {
+          expect activities.count(each => each == activity) == minutes
+        }
+
+        cutting += activities.count(each => each == "cutting")
+
+        // Carts empty a tank overnight, unless none is sent.
+        (evening, morning) = (day.before.machines[at], day.after.machines[at])
+        expect combine.name == evening.name
+        if evening.holds_tons.units == 6_000 and morning.holds_tons.units == 6_000 {
+          expect not activities.has("cutting") and activities.has("no_cart_sent")
+          stranded += 1
+        }
+      }
+
+      // A minute only yields less than 300 kg if it fills a tank or finishes a field.
+      expect 290 * cutting <= day.report.cut_tons.units <= 300 * cutting
+    }
+
+    expect stranded > 0
   })
 }

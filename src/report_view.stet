@@ -6,7 +6,7 @@ import ./machine { Activity, Machine }
 import ./report { Report }
 import ./timeline { Timeline }
 import ./views { AccountView, CostView, SymptomView, WeatherView }
-import ./weather { clock }
+import ./weather { clock, minutes_per_day }
 import ./workshop { Breakdown, Inspection }
 
 // The first three amounts are this day's alone, and `grain` is the season so far.
@@ -36,6 +36,10 @@ pub fn ReportView.of(report: Report, coop: Coop) -> ReportView {
       - report.opening.lost_to_rain
   claim result.cut_tons.units == report.cut_by_field.sum()
   claim result.cut_tons.units == result.fields.sum(field => field.cut_tons.units)
+  claim result.combines.size == report.timelines.size
+  claim every at, timeline in report.timelines {
+    result.combines[at].name == Machine.combine(at).label() and result.combines[at].shows(timeline)
+  }
 
   var fields = List<CutView>()
   for at, kg in report.cut_by_field {
@@ -95,7 +99,23 @@ pub data SpanView { from: Text, to: Text, activity: Activity }
 // `minutes` adds the timeline up by activity.
 pub data TimelineView { name: Text, minutes: Map<Text, Int>, timeline: List<SpanView> }
 
+// Each span is sent with its own activity, and starts when those before it have run their time.
+spec fn TimelineView.shows(self, timeline: Timeline) -> Bool {
+  @timeline.size == timeline.spans.size and every at, span in timeline.spans {
+    from = timeline.spans[..at].sum(earlier => earlier.minutes)
+    @timeline[at].activity == span.activity
+      and is_time(@timeline[at].from, from)
+      and is_time(@timeline[at].to, from + span.minutes)
+  }
+}
+
+spec fn is_time(text: Str, minute: Int) -> Bool {
+  0 <= minute <= minutes_per_day and text == clock(minute)
+}
+
 fn TimelineView.of(combine: Machine, timeline: Timeline) -> TimelineView {
+  claim result.name == combine.label() and result.shows(timeline)
+
   var spans = List<SpanView>(), minutes = Map<Text, Int>(), from = 0
   for span in timeline.spans {
     to = from + span.minutes

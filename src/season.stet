@@ -4,7 +4,7 @@ import random
 import server/store
 import ./field { FarmCount, draw_fields }
 import ./grain { Kg }
-import ./harvest { Conditions, Harvest }
+import ./harvest { Conditions, Harvest, Work, is_cut_by }
 import ./machine { Activity, Machine, StopCause, Stops }
 import ./parts { Part }
 import ./report { Account, Cost, Report }
@@ -123,6 +123,19 @@ pub fn Season.run_day(edit self) -> Report {
   claim result.timelines.size == @harvest.combines.size
   claim every timeline in result.timelines { timeline.minutes() == result.weather.cutting_ends }
 
+  // The timelines show what each minute's step said that the combines did, so the claims on
+  // `Harvest.run_minute` hold of them. Its first calls are the real day, and the rest are reruns.
+  claim Harvest.run_minute.calls.size >= minutes_per_day
+  claim every minute in 0..result.weather.cutting_ends {
+    is_recorded(result.timelines, minute, Harvest.run_minute.calls[minute].result)
+  }
+
+  // No grain is cut in a minute that the timelines show as lost, and some is in every other.
+  claim is_cut_by(
+    (old @harvest).standing() - @harvest.standing(),
+    cutting_minutes(result.timelines),
+  )
+
   // Only a part that the last report warned of can fail, and this report is the next warning.
   claim every breakdown in result.breakdowns { shows(old @workshop.symptoms, breakdown.part) }
   claim result.symptoms == @workshop.symptoms
@@ -201,12 +214,29 @@ fn work_day(
     and harvest.yard.heated >= old harvest.yard.heated
   claim every timeline in result.0 { timeline.minutes() == weather.cutting_ends }
   claim every breakdown in result.1 { shows(old workshop.symptoms, breakdown.part) }
+  claim Harvest.run_minute.calls.size == minutes_per_day
+  claim before Harvest.run_minute(_, now) {
+    now.minute == Harvest.run_minute.calls.size and now.weather == weather
+  }
+
+  claim every minute in 0..weather.cutting_ends {
+    is_recorded(result.0, minute, Harvest.run_minute.calls[minute].result)
+  }
+
+  claim is_cut_by((old harvest).standing() - harvest.standing(), cutting_minutes(result.0))
 
   var timelines = List.filled(harvest.combines.size, Timeline()), breakdowns = List<Breakdown>()
   for minute in 0..minutes_per_day {
     invariant every timeline in timelines {
       timeline.minutes() == min(minute, weather.cutting_ends)
     }
+
+    invariant Harvest.run_minute.calls.size == minute
+    invariant every earlier in 0..min(minute, weather.cutting_ends) {
+      is_recorded(timelines, earlier, Harvest.run_minute.calls[earlier].result)
+    }
+
+    invariant is_cut_by((old harvest).standing() - harvest.standing(), cutting_minutes(timelines))
 
     stops = stops_at(minute, inspections, breakdowns)
     work = harvest.run_minute(Conditions { weather, minute, stops })
@@ -215,6 +245,16 @@ fn work_day(
   }
 
   (timelines, breakdowns)
+}
+
+spec fn cutting_minutes(timelines: [Timeline]) -> Int {
+  timelines.sum(timeline => timeline.minutes_of(:cutting))
+}
+
+spec fn is_recorded(timelines: [Timeline], minute: Int, step: Work?) -> Bool {
+  step is some(work)
+    and work.activities.size == timelines.size
+    and every at, timeline in timelines { timeline.at(minute) == work.activities[at] }
 }
 
 fn stops_at(minute: Minute, inspections: [Inspection], breakdowns: [Breakdown]) -> Stops {
@@ -235,6 +275,13 @@ fn add_minute(edit timelines: [Timeline], activities: [Activity]) {
   claim every at in 0..timelines.size {
     timelines[at].minutes() == (old timelines)[at].minutes() + 1
   }
+
+  claim every at, was in old timelines {
+    timelines[at].at(was.minutes()) == activities[at]
+      and every minute in 0..was.minutes() { timelines[at].at(minute) == was.at(minute) }
+  }
+
+  claim cutting_minutes(timelines) == cutting_minutes(old timelines) + activities.count_of(:cutting)
 
   for at, activity in activities { timelines[at].add_minute(activity) }
 }

@@ -12,8 +12,27 @@ pub fn Timeline.new() -> Timeline { Timeline {} }
 
 pub spec fn Timeline.minutes(self) -> Int { @spans.sum(span => span.minutes) }
 
+pub spec fn Timeline.minutes_of(self, activity: Activity) -> Int {
+  @spans.sum(span => if span.activity == activity { span.minutes } else { 0 })
+}
+
+// What the timeline says of one minute, or none if it has ended by then.
+pub spec fn Timeline.at(self, minute: Int) -> Activity? { activity_at(@spans, minute) }
+
+spec fn activity_at(spans: [Span], minute: Int) -> Activity? {
+  last = spans.last() else return none
+  earlier = spans[..spans.size - 1]
+  from = earlier.sum(span => span.minutes)
+  if minute < from { return activity_at(earlier, minute) }
+  if minute < from + last.minutes { last.activity } else { none }
+}
+
 pub fn Timeline.add_minute(edit self, activity: Activity) {
   claim @minutes() == (old self).minutes() + 1
+  claim @at((old self).minutes()) == activity
+  claim every minute in 0..(old self).minutes() { @at(minute) == (old self).at(minute) }
+  claim @minutes_of(:cutting)
+    == (old self).minutes_of(:cutting) + if activity is :cutting { 1 } else { 0 }
 
   last = @spans.size - 1
   if last >= 0 and @spans[last].activity == activity {
