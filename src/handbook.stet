@@ -33,6 +33,17 @@ data Entry {
 }
 
 fn show(_: Anyone) -> Handbook {
+  claim result.parts.size == PartKind.all.size
+  claim every at, kind in PartKind.all {
+    entry = result.parts[at]
+    entry.part == kind.name
+      and entry.shortest_life_minutes == kind.shortest
+      and entry.longest_life_minutes == kind.longest
+      and entry.inspect_minutes == kind.inspect
+      and entry.replace_minutes == kind.replace
+      and entry.repair_minutes == kind.repair
+  }
+
   Handbook {
     cut_tons_per_hour: tons(60 * cut_kg_per_minute),
     tank_tons: tons(tank_kg),

@@ -5,6 +5,7 @@ import ./combine { Combine, cut_kg_per_minute, tank_kg }
 import ./field { Field }
 import ./grain { Kg }
 import ./machine { Activity, Machine, Stops }
+import ./parts { are_distinct }
 import ./weather { Minute, Weather }
 import ./yard { Yard }
 
@@ -52,6 +53,8 @@ pub fn Harvest.new(
 }
 
 pub fn Harvest.machines(self) -> List<Machine> {
+  claim are_distinct(result)
+
   List.filled_by(@combines.size, at => Machine.combine(at))
     + List.filled_by(@carts.size, at => Machine.cart(at))
     + [Machine.dryer]
@@ -102,6 +105,13 @@ pub fn Harvest.run_minute(edit self, now: Conditions) -> Work {
 
   claim is_cut_by((old self).standing() - @standing(), result.activities.count_of(:cutting))
   claim if not now.weather.is_fit_to_cut(now.minute) { not result.activities.has(:cutting) }
+
+  // A combine's parts wear in just the minutes that it's cutting, and a stopped machine's don't.
+  claim every at, activity in result.activities {
+    result.running.has(:combine(at)) == (activity is :cutting)
+  }
+
+  claim every machine in result.running { not now.stops.has(machine) }
 
   var running = List<Machine>()
   if now.minute % 60 == 0 { @yard.heat() }
@@ -195,6 +205,9 @@ fn Harvest.run_combines(edit self, now: Conditions) -> List<Activity> {
 
   claim is_cut_by((old self).standing() - @standing(), result.count_of(:cutting))
   claim if not now.weather.is_fit_to_cut(now.minute) { not result.has(:cutting) }
+  claim every at, activity in result {
+    if now.stops.has(:combine(at)) { activity is not :cutting }
+  }
 
   var activities = List<Activity>()
   for at in 0..@combines.size { activities.push(@run_combine(at, now)) }

@@ -28,7 +28,29 @@ pub fn kind_of(machine: Machine) -> MachineKind {
 }
 
 pub fn parts_of(machine: Machine) -> List<Part> {
+  claim are_distinct(result) and every part in result { part.machine == machine }
+
   PartKind.all.filter(kind => kind.on == kind_of(machine)).map(kind => Part { machine, kind })
+}
+
+pub fn all_parts(machines: [Machine]) -> List<Part> {
+  claim if are_distinct(machines) { are_distinct(result) }
+
+  var parts = List<Part>()
+  for at, machine in machines {
+    invariant every part in parts { machines[..at].has(part.machine) }
+    invariant if are_distinct(machines) { are_distinct(parts) }
+
+    parts += parts_of(machine)
+  }
+
+  parts
+}
+
+pub spec fn are_distinct<T: Exact + Equal>(items: [T]) -> Bool {
+  every at in 0..items.size {
+    every earlier in 0..at { items[earlier] != items[at] }
+  }
 }
 
 // About how long a machine works in a day.

@@ -1,7 +1,7 @@
 // Plays whole seasons over HTTP, and checks them with nothing but what a player is sent. The types
 // here aren't the server's, so a renamed or misplaced field is noticed.
 import json { Json }
-import server/scenarios { TestClient, wait }
+import server/scenarios { TestClient, anonymous, wait }
 import ./main { agree, sign_up, with_server }
 
 with scenarios
@@ -33,12 +33,20 @@ data SentReport is Json {
   grain: SentGrain,
   fields: List<SentCut>,
   combines: List<SentTimeline>,
+  symptoms: List<SentSymptom>,
+  breakdowns: List<SentBreakdown>,
 }
+
+data SentSymptom { machine: Text, part: Text, since_day: Int }
+data SentBreakdown { machine: Text, part: Text, from: Text, to: Text }
 
 data SentTimeline { name: Text, minutes: Map<Text, Int>, timeline: List<SentSpan> }
 data SentSpan { from: Text, to: Text, activity: Text }
 
 data SentCut { name: Text, cut_tons: Tons }
+
+data SentHandbook is Json { parts: List<SentEntry> }
+data SentEntry { part: Text, shortest_life_minutes: Int, longest_life_minutes: Int }
 
 // A day's report, with the co-op as it was on the evenings before and after.
 data Played { before: SentCoop, report: SentReport, after: SentCoop }
@@ -166,5 +174,43 @@ test "the timelines explain what was cut, and a full combine that no cart reache
     }
 
     expect stranded > 0
+  })
+}
+
+fn handbook_entry(part: Str) -> SentEntry {
+  handbook = json.decode<SentHandbook>(anonymous().get("/handbook").body)
+  handbook.parts.first_where(entry => entry.part == part) else panic("the handbook has every part")
+}
+
+fn SentReport.activities_of(self, machine: Str) -> List<Text>? {
+  (try @combines.first_where(combine => combine.name == machine)).played_back()
+}
+
+test "a combine's part fails within the handbook's life, in minutes cut since its first report" {
+  with_server(() => {
+    var failures = 0
+    for season in play_seasons() {
+      var worked = Map<(Text, Text), Int>()
+      for at, day in season {
+        for breakdown in day.report.breakdowns {
+          activities = day.report.activities_of(breakdown.machine) else continue
+          today = activities[..minute_of(breakdown.from)].count(each => each == "cutting")
+          life = worked[(breakdown.machine, breakdown.part)] + today
+          entry = handbook_entry(breakdown.part)
+          expect entry.shortest_life_minutes <= life <= entry.longest_life_minutes
+          failures += 1
+        }
+
+        for symptom in day.report.symptoms {
+          activities = day.report.activities_of(symptom.machine) else continue
+          part = (symptom.machine, symptom.part)
+          expect worked.has(part) == (symptom.since_day < at + 1)
+          worked[part] =
+            worked.get(part).map(sum => sum + activities.count(each => each == "cutting")) else 0
+        }
+      }
+    }
+
+    expect failures >= 12
   })
 }

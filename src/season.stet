@@ -223,6 +223,14 @@ fn work_day(
     is_recorded(result.0, minute, Harvest.run_minute.calls[minute].result)
   }
 
+  // Parts wear once in each minute, on the machines that ran in it.
+  claim Workshop.wear.calls.size == minutes_per_day
+  claim before Workshop.wear(_, running, minute) {
+    minute == Workshop.wear.calls.size
+      and last Harvest.run_minute returned work
+      and running == work.running
+  }
+
   claim is_cut_by((old harvest).standing() - harvest.standing(), cutting_minutes(result.0))
 
   var timelines = List.filled(harvest.combines.size, Timeline()), breakdowns = List<Breakdown>()

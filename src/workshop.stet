@@ -1,8 +1,10 @@
 // The hidden state of every part: how it wears, starts to make a noise, and fails.
+part lives
+
 import random { Rng }
 import server/store
 import ./machine { Machine }
-import ./parts { Part, PartKind, parts_of, usual_minutes }
+import ./parts { Part, PartKind, all_parts, are_distinct, usual_minutes }
 import ./weather { Day, Minute, minutes_per_day }
 
 pub type Loudness = faint | steady | loud
@@ -51,21 +53,40 @@ pub fn shows(symptoms: [Symptom], part: Part) -> Bool {
 }
 
 pub fn Workshop.new(machines: [Machine], edit rng: Rng) -> Workshop {
-  claim result.symptoms.is_empty()
+  proved require are_distinct(machines)
+  claim result.symptoms.is_empty() and result.has_each_part_once()
+  claim every each in result.fitted { each.condition.is_as_drawn(each.part.kind) }
 
   var fitted = List<Fitted>()
-  for part in machines.flat_map(machine => parts_of(machine)) {
+  for part in all_parts(machines) {
     fitted.push(Fitted { part, condition: draw_condition(part.kind, edit rng) })
   }
 
   Workshop { fitted }
 }
 
+spec fn Workshop.has_each_part_once(self) -> Bool {
+  every at in 0..@fitted.size {
+    every earlier in 0..at { @fitted[earlier].part != @fitted[at].part }
+  }
+}
+
+spec fn Condition.is_as_drawn(self, kind: PartKind) -> Bool {
+  self is :sound or (self is :wearing(_, noise) and noise.is_in_range(kind, 0))
+}
+
+// Whether a part that has `worked` this long since its first report has a life that the handbook
+// allows.
+spec fn Noise.is_in_range(self, kind: PartKind, worked: Int) -> Bool {
+  life = @life else return true
+  life >= 1 and kind.shortest <= worked + life <= kind.longest
+}
+
 const worn_percent = 70
 
 // A worn part makes its noise within four days of work, and most do so early.
 fn draw_condition(kind: PartKind, edit rng: Rng) -> Condition {
-  claim result is not :noisy(_, _)
+  claim result.is_as_drawn(kind)
 
   if rng.below(100) >= worn_percent { return :sound }
   latest = 4 * usual_minutes(kind.on)
@@ -104,6 +125,8 @@ pub fn Workshop.inspect(edit self) -> List<Inspection> {
     shows(old @symptoms, symptom.part) and not (old @booked).has(symptom.part)
   }
 
+  claim result.map(inspection => inspection.part) == old @booked
+
   booked = replace(edit @booked, [])
   var inspections = List<Inspection>(), from = 0
   for part in booked {
@@ -121,6 +144,11 @@ fn Condition.will_fail(self) -> Bool { self is :noisy(_, noise) and noise.life i
 
 pub fn Workshop.renew(edit self, parts: [Part]) {
   claim @symptoms == (old @symptoms).filter(symptom => not parts.has(symptom.part))
+  claim @fitted == (old @fitted).map(was => if parts.has(was.part) {
+    Fitted { ..was, condition: :sound }
+  } else {
+    was
+  })
 
   for edit each in @fitted {
     if parts.has(each.part) { each.condition = :sound }
@@ -135,6 +163,19 @@ pub fn Workshop.wear(edit self, running: [Machine], minute: Minute) -> List<Brea
   require minute < minutes_per_day
   claim @symptoms == old @symptoms
   claim every breakdown in result { shows(@symptoms, breakdown.part) }
+  claim @fitted == (old @fitted).map(was => {
+    if running.has(was.part.machine) {
+      Fitted { ..was, condition: was.condition.after_a_minute() }
+    } else {
+      was
+    }
+  })
+
+  claim every breakdown in result {
+    running.has(breakdown.part.machine) and any was in old @fitted {
+      was.part == breakdown.part and was.condition.is_about_to_fail()
+    }
+  }
 
   var breakdowns = List<Breakdown>()
   for edit each in @fitted {
@@ -148,9 +189,26 @@ pub fn Workshop.wear(edit self, running: [Machine], minute: Minute) -> List<Brea
   breakdowns
 }
 
+spec fn Condition.is_about_to_fail(self) -> Bool {
+  self is :noisy(_, noise) and noise.life is some(life) and life <= 1
+}
+
+spec fn Condition.after_a_minute(self) -> Condition {
+  if @is_about_to_fail() { return :sound }
+  match self {
+    :sound => :sound
+    :wearing(quiet_minutes, noise) => :wearing(max(quiet_minutes - 1, 0), noise)
+    :noisy(since, noise) => :noisy(since, Noise {
+      life: if noise.life is some(life) { life - 1 } else { none },
+      seeming_life: max(noise.seeming_life - 1, 0),
+    })
+  }
+}
+
 // Returns true if this minute of work was the part's last.
 fn Condition.wear(edit self) -> Bool {
   claim if result or self is :noisy(_, _) { old self is :noisy(_, _) }
+  claim self == (old self).after_a_minute() and result == (old self).is_about_to_fail()
 
   match edit self {
     :sound => {}
@@ -172,6 +230,18 @@ fn Condition.wear(edit self) -> Bool {
 
 // Lists every symptom for the day's report, including those that began today.
 pub fn Workshop.listen(edit self, day: Day) {
+  claim @fitted == (old @fitted).map(was => {
+    if was.condition is :wearing(0, noise) {
+      Fitted { ..was, condition: :noisy(day, noise) }
+    } else {
+      was
+    }
+  })
+
+  claim every symptom in @symptoms {
+    any each in @fitted { each.part == symptom.part and each.condition is :noisy(_, _) }
+  }
+
   var symptoms = List<Symptom>()
   for edit each in @fitted {
     if each.condition is :wearing(0, noise) { each.condition = :noisy(day, noise) }

@@ -1,3 +1,5 @@
+import ./parts { parts_of }
+
 const belt = Part { machine: :combine(0), kind: :belt }
 
 fn with_belt(quiet_minutes: Size, life: Size?, seeming_life: Size = 600) -> Workshop {
