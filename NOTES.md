@@ -30,4 +30,4 @@
 - Grain is two points damper for two hours after the dew lifts. It only spoils by heat in the dryer's bin.
 - After the rain, the account counts all that wasn't stored as spoiled, while `uncut_tons` and `holds_tons` still show where it lies.
 - A breakdown's cost is for its own day, even if the co-op catches up later, and may be slightly negative. The costs of single breakdowns needn't add up to the day's, which is from a run with none at all.
-- A cost per hour only counts hours up to the end of cutting, except for the dryer's.
+- A cost per hour only counts hours up to the end of cutting, except for the dryer's. If two parts of a machine fail together, the day's total counts their hours once.

@@ -191,10 +191,18 @@ fn Morning.cost_of(self, breakdowns: [Breakdown], still_worn: [Part], stored: Kg
   var harvest = copy @harvest, workshop = copy @workshop
   workshop.renew(@workshop.symptoms.map(each => each.part).filter(part => not still_worn.has(part)))
   _ = work_day(edit harvest, edit workshop, @weather, @inspections)
-  Cost {
-    working_minutes: breakdowns.sum(breakdown => working_minutes(breakdown, @weather)),
-    kg: harvest.yard.stored - stored,
+  Cost { working_minutes: lost_minutes(breakdowns, @weather), kg: harvest.yard.stored - stored }
+}
+
+// Parts that fail together stop their machine just once, for the longest of their repairs.
+fn lost_minutes(breakdowns: [Breakdown], weather: Weather) -> Int {
+  var longest = Map<(Machine, Minute), Int>()
+  for breakdown in breakdowns {
+    edit minutes = longest.get_or_insert((breakdown.part.machine, breakdown.from), 0)
+    minutes = max(minutes, working_minutes(breakdown, weather))
   }
+
+  longest.values().sum()
 }
 
 // Only the dryer would have worked all night.
