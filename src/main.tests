@@ -20,7 +20,7 @@ pub fn sign_up(name: Str) -> TestClient {
 }
 
 // Returns the path of a new co-op.
-fn found_coop(founder: TestClient, farms: Int = 2) -> Text {
+pub fn found_coop(founder: TestClient, farms: Int = 2) -> Text {
   body = json.object().put("name", founder.name).put("farms", farms).put("seed", 1).finish()
   "/coops/{founder.post("/coops", body).text_at("id")}"
 }

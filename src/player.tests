@@ -2,7 +2,7 @@
 // here aren't the server's, so a renamed or misplaced field is noticed.
 import json { Json }
 import server/scenarios { TestClient, anonymous, wait }
-import ./main { agree, sign_up, with_server }
+import ./main { agree, found_coop, sign_up, with_server }
 
 with scenarios
 
@@ -11,7 +11,13 @@ const seeds = [1, 2, 3, 21, 29, 33]
 
 type Tons = Decimal(3)
 
-data SentCoop is Json { fields: List<SentField>, machines: List<SentMachine>, grain: SentGrain }
+data SentCoop is Json {
+  fields: List<SentField>,
+  machines: List<SentMachine>,
+  symptoms: List<SentSymptom>,
+  grain: SentGrain,
+}
+
 data SentField { name: Text, crop_tons: Tons, uncut_tons: Tons }
 data SentMachine { name: Text, holds_tons: Tons }
 
@@ -34,11 +40,14 @@ data SentReport is Json {
   fields: List<SentCut>,
   combines: List<SentTimeline>,
   symptoms: List<SentSymptom>,
+  inspections: List<SentInspection>,
   breakdowns: List<SentBreakdown>,
 }
 
 data SentSymptom { machine: Text, part: Text, since_day: Int }
-data SentBreakdown { machine: Text, part: Text, from: Text, to: Text }
+data SentInspection { machine: Text, part: Text, from: Text, to: Text, found: Text }
+data SentBreakdown { machine: Text, part: Text, from: Text, to: Text, cost: SentCost }
+data SentCost { working_minutes: Int, tons: Tons, tons_per_hour: Tons? }
 
 data SentTimeline { name: Text, minutes: Map<Text, Int>, timeline: List<SentSpan> }
 data SentSpan { from: Text, to: Text, activity: Text }
@@ -46,7 +55,15 @@ data SentSpan { from: Text, to: Text, activity: Text }
 data SentCut { name: Text, cut_tons: Tons }
 
 data SentHandbook is Json { parts: List<SentEntry> }
-data SentEntry { part: Text, shortest_life_minutes: Int, longest_life_minutes: Int }
+
+data SentEntry {
+  part: Text,
+  shortest_life_minutes: Int,
+  longest_life_minutes: Int,
+  inspect_minutes: Int,
+  replace_minutes: Int,
+  repair_minutes: Int,
+}
 
 // A day's report, with the co-op as it was on the evenings before and after.
 data Played { before: SentCoop, report: SentReport, after: SentCoop }
@@ -66,13 +83,18 @@ fn plan(player: TestClient, coop: Str) {
   }
 }
 
-fn play_season(player: TestClient, seed: Int) -> List<Played> {
+fn play_season(player: TestClient, seed: Int, inspects: Bool) -> List<Played> {
   terms = json.object().put("name", "Valley").put("farms", 4).put("seed", seed).finish()
   coop = "/coops/{player.post("/coops", terms).text_at("id")}"
   plan(player, coop)
   var days = List<Played>()
   for day in 1..=6 {
     before = json.decode<SentCoop>(player.get(coop).body)
+    for noise in before.symptoms.first_items(if inspects { 6 } else { 0 }) {
+      expect player.put("{coop}/days/{day}/inspections/{noise.machine}/{noise.part}", "").status()
+        == 200
+    }
+
     expect agree(player, coop).status() == 200
     wait(2s)
     report = json.decode<SentReport>(player.get("{coop}/days/{day}/report").body)
@@ -84,7 +106,7 @@ fn play_season(player: TestClient, seed: Int) -> List<Played> {
 
 fn play_seasons() -> List<List<Played>> {
   ann = sign_up("ann")
-  seeds.map(seed => play_season(ann, seed))
+  seeds.map(seed => play_season(ann, seed, inspects: false))
 }
 
 fn SentCoop.held_by(self, kind: Str) -> Int {
@@ -212,5 +234,88 @@ test "a combine's part fails within the handbook's life, in minutes cut since it
     }
 
     expect failures >= 12
+  })
+}
+
+// The carts and the dryer keep up with this combine, so it loses just what it would have cut.
+test "an hour of a lone combine's breakdown costs the 18 tons that it cuts in an hour" {
+  with_server(() => {
+    ann = sign_up("ann")
+    coop = found_coop(ann)
+    for machine in ["combine-2", "cart-1", "cart-2", "cart-3"] {
+      _ = ann.put("{coop}/days/1/machines/{machine}", `{"fields":["alder-home","alder-hill"]}`)
+    }
+
+    for _ in 1..=3 {
+      expect agree(ann, coop).status() == 200
+      wait(2s)
+    }
+
+    // The repair takes nine hours, but the dew falls after 200 minutes of it.
+    report = ann.get("{coop}/days/3/report")
+    cost = `{"working_minutes":200,"tons":60.000,"tons_per_hour":18.000}`
+    expect report.text_at("weather.dew_falls") == "19:15"
+    expect report.json_at("breakdowns")
+      == `[{"machine":"combine-2","part":"bearing","from":"15:55","to":"00:55","cost":`
+        + cost
+        + "}]"
+    expect report.json_at("breakdown_cost") == cost
+      and ann.get(coop).json_at("breakdown_cost") == cost
+    expect ann.get("{coop}/days/2/report").json_at("breakdown_cost")
+      == `{"working_minutes":0,"tons":0.000}`
+  })
+}
+
+test "each breakdown takes the handbook's time, shows in the timeline, and is priced by the hour" {
+  with_server(() => {
+    for day in play_seasons().flat_map(season => season) {
+      cutting_ends = day.report.combines[0].played_back().size
+      for breakdown in day.report.breakdowns {
+        from = minute_of(breakdown.from)
+        to = min(from + handbook_entry(breakdown.part).repair_minutes, 24 * 60)
+        expect minute_of(breakdown.to) == to % (24 * 60)
+
+        SentCost { working_minutes, tons, tons_per_hour } = breakdown.cost
+        work_ends = if breakdown.machine == "dryer" { 24 * 60 } else { cutting_ends }
+        expect working_minutes == max(min(to, work_ends) - from, 0)
+        expect tons_per_hour
+          == if working_minutes == 0 { none } else { tons.mul_div(60, working_minutes, :down) }
+
+        activities = day.report.activities_of(breakdown.machine) else continue
+        expect activities[from - 1] == "cutting"
+        expect activities[from..from + working_minutes].all(each => each == "breakdown")
+        expect activities.get(to) is not some("breakdown")
+      }
+    }
+  })
+}
+
+test "an inspection finds a part worn if it fails for a team that plays the same seed and waits" {
+  with_server(() => {
+    ann = sign_up("ann")
+    var saved = 0, silenced = 0
+    for seed in seeds[..3] {
+      failed = play_season(ann, seed, inspects: false).flat_map(day => day.report.breakdowns)
+      for day in play_season(ann, seed, inspects: true) {
+        var from = 0
+        for inspection in day.report.inspections {
+          SentInspection { machine, part, found, .. } = inspection
+          if failed.any(each => each.machine == machine and each.part == part) {
+            expect found == "worn"
+            saved += 1
+          }
+
+          entry = handbook_entry(part)
+          if found == "harmless" { silenced += 1 }
+          to = from
+            + entry.inspect_minutes
+            + if found == "worn" { entry.replace_minutes } else { 0 }
+          expect (minute_of(inspection.from), minute_of(inspection.to)) == (from, to)
+          from = to
+        }
+      }
+    }
+
+    expect saved >= 6 and silenced >= 6
   })
 }

@@ -27,7 +27,15 @@ pub fn Account.spoiled(self) -> Int { @heated + @lost_to_rain }
 // can be lucky, as when it spares the dryer a wet load, so that may be negative.
 pub data Cost { working_minutes: Size = 0, kg: Int = 0 }
 
+// Whether this many kilograms an hour make up the cost, to within one.
+pub spec fn Cost.is_hourly_rate(self, kg: Int) -> Bool {
+  (kg - 1) * @working_minutes < 60 * @kg < (kg + 1) * @working_minutes
+}
+
 pub fn Cost.kg_per_hour(self) -> Int? {
+  claim (result is none) == (@working_minutes == 0)
+  claim if result is some(rate) { @is_hourly_rate(rate) }
+
   if @working_minutes == 0 { none } else { @kg * 60 / @working_minutes }
 }
 

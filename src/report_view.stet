@@ -5,7 +5,7 @@ import ./grain { Tons, tons }
 import ./machine { Activity, Machine }
 import ./report { Report }
 import ./timeline { Timeline }
-import ./views { AccountView, CostView, SymptomView, WeatherView }
+import ./views { AccountView, CostView, SymptomView, WeatherView, is_named }
 import ./weather { clock, minutes_per_day }
 import ./workshop { Breakdown, Inspection }
 
@@ -41,6 +41,14 @@ pub fn ReportView.of(report: Report, coop: Coop) -> ReportView {
     result.combines[at].name == Machine.combine(at).label() and result.combines[at].shows(timeline)
   }
 
+  claim result.symptoms.size == report.symptoms.size
+  claim every at, symptom in report.symptoms { result.symptoms[at].shows(symptom) }
+  claim result.inspections.size == report.inspections.size
+  claim every at, inspection in report.inspections { result.inspections[at].shows(inspection) }
+  claim result.breakdowns.size == report.breakdowns.size
+  claim every at, breakdown in report.breakdowns { result.breakdowns[at].shows(breakdown, report) }
+  claim result.breakdown_cost.shows(report.total_cost)
+
   var fields = List<CutView>()
   for at, kg in report.cut_by_field {
     if kg > 0 {
@@ -72,7 +80,16 @@ pub data CutView { name: Text, cut_tons: Tons }
 pub type Finding = worn | harmless
 pub data InspectionView { machine: Text, part: Text, from: Text, to: Text, found: Finding }
 
+spec fn InspectionView.shows(self, inspection: Inspection) -> Bool {
+  is_named(inspection.part, @machine, @part)
+    and is_time(@from, inspection.from)
+    and is_time(@to, inspection.to)
+    and (@found is :worn) == inspection.was_worn
+}
+
 fn InspectionView.of(inspection: Inspection) -> InspectionView {
+  claim result.shows(inspection)
+
   InspectionView {
     machine: inspection.part.machine.label(),
     part: inspection.part.kind.name,
@@ -84,7 +101,17 @@ fn InspectionView.of(inspection: Inspection) -> InspectionView {
 
 pub data BreakdownView { machine: Text, part: Text, from: Text, to: Text, cost: CostView }
 
+spec fn BreakdownView.shows(self, breakdown: Breakdown, report: Report) -> Bool {
+  is_named(breakdown.part, @machine, @part)
+    and is_time(@from, breakdown.from)
+    and is_time(@to, breakdown.to)
+    and report.cost_by_part.get(breakdown.part) is some(cost)
+    and @cost.shows(cost)
+}
+
 fn BreakdownView.of(breakdown: Breakdown, report: Report) -> BreakdownView {
+  claim result.shows(breakdown, report)
+
   BreakdownView {
     machine: breakdown.part.machine.label(),
     part: breakdown.part.kind.name,

@@ -140,7 +140,17 @@ pub fn Season.run_day(edit self) -> Report {
   claim every breakdown in result.breakdowns { shows(old @workshop.symptoms, breakdown.part) }
   claim result.symptoms == @workshop.symptoms
 
-  // An inspection is never wasted.
+  // Each breakdown takes the handbook's time, and has a cost. The season's cost is the days' sum.
+  claim every breakdown in result.breakdowns {
+    breakdown.lasts_its_repair() and result.cost_by_part.has(breakdown.part)
+  }
+
+  claim @breakdown_cost.kg == old @breakdown_cost.kg + result.total_cost.kg
+  claim @breakdown_cost.working_minutes
+    == old @breakdown_cost.working_minutes + result.total_cost.working_minutes
+
+  // An inspection finds the truth, and is never wasted.
+  claim (old @workshop).is_inspected_by(result.inspections)
   claim every breakdown in result.breakdowns { not (old @workshop.booked).has(breakdown.part) }
 
   weather = @forecast[@days_run]
@@ -222,6 +232,7 @@ fn work_day(
     and harvest.yard.heated >= old harvest.yard.heated
   claim every timeline in result.0 { timeline.minutes() == weather.cutting_ends }
   claim every breakdown in result.1 { shows(old workshop.symptoms, breakdown.part) }
+  claim every breakdown in result.1 { breakdown.lasts_its_repair() }
   claim Harvest.run_minute.calls.size == minutes_per_day
   claim before Harvest.run_minute(_, now) {
     now.minute == Harvest.run_minute.calls.size and now.weather == weather

@@ -6,6 +6,7 @@ import ./field { Field, farm_names }
 import ./grain { Grain, Tons, tons }
 import ./harvest { Harvest }
 import ./machine { Machine }
+import ./parts { Part }
 import ./report { Account, Cost }
 import ./weather { Day, Weather, clock }
 import ./workshop { Loudness, Symptom }
@@ -40,6 +41,7 @@ pub data CoopView is Json {
 pub fn CoopView.of(id: Str, coop: Coop) -> CoopView {
   // The seed would let a player try the season out ahead of time.
   claim if result.seed is not none { coop.season.is_over() }
+  claim result.breakdown_cost.shows(coop.season.breakdown_cost)
 
   // Each amount of grain is shown under the name of the place where it is.
   spec harvest = coop.season.harvest
@@ -64,10 +66,17 @@ pub fn CoopView.of(id: Str, coop: Coop) -> CoopView {
 
   // A player who adds up the fields, the machines and the store finds the whole crop.
   claim result.grain.crop_tons.units
-    == result.fields.sum(field => field.uncut_tons.units)
-      + result.machines.sum(machine => machine.holds_tons.units)
-      + result.grain.saved_tons.units
-      + result.grain.spoiled_by_heat_tons.units
+      == result.fields.sum(field => field.uncut_tons.units)
+        + result.machines.sum(machine => machine.holds_tons.units)
+        + result.grain.saved_tons.units
+        + result.grain.spoiled_by_heat_tons.units by {
+    // Without these two, the proof takes a long search.
+    prove result.fields.sum(field => field.uncut_tons.units) == harvest.standing()
+    prove result.machines.map(machine => machine.holds_tons.units)
+      == harvest.combines.map(combine => Int(combine.tank.kg))
+        + harvest.carts.map(cart => Int(cart.load.kg))
+        + [Int(harvest.yard.bin.kg)]
+  }
 
   season = coop.season
   CoopView {
@@ -156,7 +165,20 @@ pub data SymptomView {
   since_day: Int,
 }
 
+pub spec fn SymptomView.shows(self, symptom: Symptom) -> Bool {
+  is_named(symptom.part, @machine, @part)
+    and @symptom == symptom.part.kind.symptom
+    and @loudness == symptom.loudness
+    and @since_day == symptom.since
+}
+
+pub spec fn is_named(part: Part, machine: Str, name: Str) -> Bool {
+  machine == part.machine.label() and name == part.kind.name
+}
+
 pub fn SymptomView.of(symptom: Symptom) -> SymptomView {
+  claim result.shows(symptom)
+
   SymptomView {
     machine: symptom.part.machine.label(),
     part: symptom.part.kind.name,
@@ -170,7 +192,19 @@ pub data BookingView { machine: Text, part: Text }
 
 pub data CostView { working_minutes: Int, tons: Tons, tons_per_hour: Tons? }
 
+pub spec fn CostView.shows(self, cost: Cost) -> Bool {
+  @working_minutes == cost.working_minutes
+    and @tons.units == cost.kg
+    and if @tons_per_hour is some(rate) {
+      cost.is_hourly_rate(rate.units)
+    } else {
+      cost.working_minutes == 0
+    }
+}
+
 pub fn CostView.of(cost: Cost) -> CostView {
+  claim result.shows(cost)
+
   CostView {
     working_minutes: cost.working_minutes,
     tons: tons(cost.kg),

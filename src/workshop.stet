@@ -14,6 +14,10 @@ pub data Symptom { part: Part, since: Day, loudness: Loudness }
 // A repair that isn't done by the end of the day is finished before the next one starts.
 pub data Breakdown { part: Part, from: Minute, to: Minute }
 
+pub spec fn Breakdown.lasts_its_repair(self) -> Bool {
+  @to == min(@from + @part.kind.repair, minutes_per_day)
+}
+
 // The machine stands idle from the start of the day until `to`.
 pub data Inspection { part: Part, from: Minute, to: Minute, was_worn: Bool }
 
@@ -118,6 +122,25 @@ pub fn Workshop.cancel(edit self, part: Part) {
   @booked.retain(booked => booked != part)
 }
 
+// Whether the part has a noise that ends in a failure, if it's left to work on.
+spec fn Workshop.is_failing(self, part: Part) -> Bool {
+  any each in @fitted {
+    each.part == part and each.condition is :noisy(_, noise) and noise.life is not none
+  }
+}
+
+// Whether these are the booked inspections, one after another, with true findings and the
+// handbook's times.
+pub spec fn Workshop.is_inspected_by(self, inspections: [Inspection]) -> Bool {
+  inspections.size == @booked.size and every at, inspection in inspections {
+    Inspection { part, from, to, was_worn } = inspection
+    part == @booked[at]
+      and was_worn == @is_failing(part)
+      and from == (if at == 0 { 0 } else { inspections[at - 1].to })
+      and to - from == part.kind.inspect + if was_worn { part.kind.replace } else { 0 }
+  }
+}
+
 // The mechanic goes through the bookings one at a time. A worn part is replaced, which takes
 // longer, and a harmless noise is silenced.
 pub fn Workshop.inspect(edit self) -> List<Inspection> {
@@ -125,7 +148,7 @@ pub fn Workshop.inspect(edit self) -> List<Inspection> {
     shows(old @symptoms, symptom.part) and not (old @booked).has(symptom.part)
   }
 
-  claim result.map(inspection => inspection.part) == old @booked
+  claim (old self).is_inspected_by(result)
 
   booked = replace(edit @booked, [])
   var inspections = List<Inspection>(), from = 0
@@ -175,6 +198,10 @@ pub fn Workshop.wear(edit self, running: [Machine], minute: Minute) -> List<Brea
     running.has(breakdown.part.machine) and any was in old @fitted {
       was.part == breakdown.part and was.condition.is_about_to_fail()
     }
+  }
+
+  claim every breakdown in result {
+    breakdown.from == minute + 1 and breakdown.lasts_its_repair()
   }
 
   var breakdowns = List<Breakdown>()
