@@ -96,6 +96,16 @@ test "two combines in a field share one cart, and the fuller tank goes first" {
   expect tanks[4..] == [[6_000, 6_000], [3_300, 6_000], [3_600, 3_300]]
 }
 
+test "a cart that breaks down beside a combine takes no grain, and the combine stops" {
+  var harvest = harvest_with([[near]], [[near]])
+  for minute in 0..30 {
+    _ = harvest.run_minute(Conditions { weather: fair, minute, stops: Stops() })
+  }
+
+  expect harvest.carts[0].is_in(near)
+  expect harvest.tally(broken(:cart(0)))[0][:cutting] == 20 and harvest.carts[0].load.kg == 0
+}
+
 type Pick = Int where 0 <= it <= 3
 
 // This watches the grain from outside, without the code's own idea of which cart is where.

@@ -285,6 +285,13 @@ spec fn is_recorded(timelines: [Timeline], minute: Int, step: Work?) -> Bool {
 }
 
 fn stops_at(minute: Minute, inspections: [Inspection], breakdowns: [Breakdown]) -> Stops {
+  // A machine stands idle until its last inspection is over and its repair is done, and no longer.
+  claim every machine: Machine {
+    result.has(machine)
+      == (inspections.any(each => each.part.machine == machine and minute < each.to)
+        or breakdowns.any(each => each.part.machine == machine and minute < each.to))
+  }
+
   var causes = List<(Machine, StopCause)>()
   for inspection in inspections {
     if minute < inspection.to { causes.push((inspection.part.machine, :inspection)) }

@@ -187,3 +187,40 @@ test "a report is the same whether or not the noises that didn't fail are harmle
 pub fn set_season_secrets(edit season: Season, secret: Secret) {
   set_secrets(edit season.workshop, secret)
 }
+
+test "a cost doesn't include the time that the morning's inspections took" {
+  var season = Season(6, u32(each(0..4))), priced = 0
+  season.assign_sensibly()
+  while not season.is_over() {
+    noisy = season.workshop.symptoms.map(symptom => symptom.part)
+    for part in noisy.first_items(2) { season.obey(:book(part)) }
+    var twin = copy season
+    twin.workshop.renew(noisy.filter(part => not season.workshop.booked.has(part)))
+    report = season.run_day()
+    expect report.total_cost.kg == twin.run_day().closing.stored - report.closing.stored
+    if report.total_cost.kg > 0 { priced += 1 }
+  }
+
+  expect priced > 0
+}
+
+test "every kind of machine stands idle from 08:00, even while the mechanic is at another" {
+  inspections = [
+    Inspection {
+      part: Part { machine: :combine(1), kind: :belt },
+      from: 0,
+      to: 45,
+      was_worn: false,
+    },
+    Inspection { part: Part { machine: :cart(0), kind: :hub }, from: 45, to: 90, was_worn: false },
+    Inspection { part: Part { machine: :dryer, kind: :fan }, from: 90, to: 165, was_worn: false },
+  ]
+
+  for inspection in inspections {
+    for minute in [0, inspection.to - 1] {
+      expect stops_at(minute, inspections, []).cause(inspection.part.machine) == :inspection
+    }
+
+    expect not stops_at(inspection.to, inspections, []).has(inspection.part.machine)
+  }
+}
