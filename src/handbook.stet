@@ -37,6 +37,8 @@ fn show(_: Anyone) -> Handbook {
   claim every at, kind in PartKind.all {
     entry = result.parts[at]
     entry.part == kind.name
+      and entry.symptom == kind.symptom
+      and entry.harmless_percent == kind.harmless
       and entry.shortest_life_minutes == kind.shortest
       and entry.longest_life_minutes == kind.longest
       and entry.inspect_minutes == kind.inspect

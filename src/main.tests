@@ -77,6 +77,22 @@ test "a new co-op shows its fields, machines and forecast, but not its seed" wit
   })
 }
 
+test "each evening shows the weather that's still to come, and the next day's moisture"
+    with scenarios {
+  with_server(() => {
+    ann = sign_up("ann")
+    coop = found_coop(ann)
+    first = ann.get(coop)
+    expect agree(ann, coop).status() == 200 and day_soon(ann, coop) == 2
+    second = ann.get(coop)
+    expect ann.get("{coop}/days/1/report").json_at("weather") == first.json_at("forecast.0")
+    expect second.int_at("forecast.size") == 5
+      and second.json_at("forecast.0") == first.json_at("forecast.1")
+    expect second.int_at("fields.0.moisture_percent")
+      == first.int_at("fields.0.moisture_percent") - 1
+  })
+}
+
 test "a neighbor joins by invitation, and sees nothing before joining or after leaving"
     with scenarios {
   with_server(() => {
@@ -302,6 +318,8 @@ test "anyone may read the handbook" with scenarios {
   with_server(() => {
     handbook = anonymous().get("/handbook")
     expect handbook.json_at("tank_tons") == "6.000" and handbook.int_at("parts.size") == 8
+    expect handbook.json_at("cart_tons") == "10.000"
+      and handbook.json_at("cut_tons_per_hour") == "18.000"
     expect handbook.text_at("parts.1.part") == "bearing"
       and handbook.int_at("parts.1.repair_minutes") == 540
   })

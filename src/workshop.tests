@@ -94,6 +94,37 @@ test "the mechanic takes six bookings, and canceling one makes room" {
 
 expect PartKind.all.all(kind => max_inspections * (kind.inspect + kind.replace) <= minutes_per_day)
 
+fn drawn_noises(kind: PartKind) -> List<Noise> {
+  var rng = random.new(1), noises = List<Noise>()
+  while noises.size < 4_000 {
+    if draw_condition(kind, edit rng) is :wearing(_, noise) { noises.push(noise) }
+  }
+
+  noises
+}
+
+test "noises are harmless as often as the handbook says" {
+  kind = each(PartKind.all)
+  harmless = drawn_noises(kind).count(noise => noise.life is none)
+  expect (harmless - 40 * kind.harmless).abs() <= 120  // three points, of 4,000 noises
+}
+
+test "a new noise's loudness never tells whether it's harmless, or which of two parts fails first" {
+  kind = each(PartKind.all)
+  noises = drawn_noises(kind)
+  lives = Loudness.all.map(
+    level => noises.filter(noise => noise.loudness(kind) == level).map(noise => noise.life)
+  )
+  for heard in lives {
+    expect heard.has(none) and heard.any(life => life is not none)
+  }
+
+  // Some loud part outlasts a steady one.
+  (steady, loud) = (lives[Int(Loudness.steady)], lives[Int(Loudness.loud)])
+  expect (loud.filter_map(life => life).max() else 0)
+    > (steady.filter_map(life => life).min() else kind.longest)
+}
+
 // A part with either of these lives still outlasts a usual day.
 pub type Secret = harmless | long_life | longest_life
 
