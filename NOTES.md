@@ -5,6 +5,8 @@
 - **Who may assign a shared machine?** Here any neighbor may, and the latest order stands. Grain is pooled, and the co-op has one score.
 - **Is "dry grain" the grain's weight without its water?** It's taken so. Every ton in the game is dry matter, so drying never changes a total.
 - **Can a part fail from anything but wear?** SPEC.md leaves room for it. Here none does, so every breakdown was a choice.
+- **Does a full combine's "stop" include the road?** Here it stops cutting, but still drives to its next field with a full tank.
+- **Must the secrets hold against a player who cheats?** It's taken that they needn't. A founder who picks the `seed` can play it first in another co-op, and anyone with this code could search the 2^32 seeds for the one that gives their forecast and fields.
 
 ## Rules that must always hold
 1. A combine stops whenever its tank is full and no cart is beside it.
@@ -15,6 +17,7 @@
 6. Only our co-op's neighbors can see it or give it orders.
 7. The timeline explains every minute of each combine's working day.
 8. Nothing that we're sent says whether a noise is harmless, or how long its part has left, until it fails or is inspected. Its loudness is the only hint.
+9. A part only fails within the life that the handbook gives it.
 
 ## Other rules that a player would notice
 - A day runs from 08:00 to 08:00. Carts and the dryer work on through the night, and a timeline ends when cutting does.
@@ -24,7 +27,7 @@
 - The first evening starts when the co-op is founded. Each later one is counted from when the last day ran, so an outage runs at most one day unplanned.
 - A newcomer may join at any time while a farm is free. The invitation changes whenever someone leaves, and the last to leave deletes the co-op and its reports.
 - A member is in at most 50 co-ops, finished ones included.
-- The first day has no breakdowns, since no report came before it. A part only wears while its machine works, and the life in the handbook counts from its symptom's first report.
+- The first day has no breakdowns, since no report came before it. A part only wears while its machine works (a combine cutting, a cart on the road, or the dryer drying), and the life in the handbook counts from its symptom's first report.
 - The mechanic takes at most six inspections a day, in the order that they were booked. Repairs don't wait for the mechanic, and are all done by the next 08:00.
 - A part that's been inspected or repaired lasts the rest of the season.
 - Grain is two points damper for two hours after the dew lifts. It only spoils by heat in the dryer's bin.
