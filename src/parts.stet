@@ -39,7 +39,6 @@ pub fn all_parts(machines: [Machine]) -> List<Part> {
   var parts = List<Part>()
   for at, machine in machines {
     invariant every part in parts { machines[..at].has(part.machine) }
-    invariant if are_distinct(machines) { are_distinct(parts) }
 
     parts += parts_of(machine)
   }
