@@ -53,30 +53,14 @@ pub fn CoopView.of(id: Str, coop: Coop) -> CoopView {
       and result.fields[at].crop_tons.units == field.crop
   }
 
-  claim result.machines.size == harvest.combines.size + harvest.carts.size + 1
-  claim every at, combine in harvest.combines {
-    result.machines[at].shows(:combine(at), combine.tank)
-  }
-
-  claim every at, cart in harvest.carts {
-    result.machines[harvest.combines.size + at].shows(:cart(at), cart.load)
-  }
-
-  claim result.machines[result.machines.size - 1].shows(:dryer, harvest.yard.bin)
+  claim shows_machines(result.machines, harvest)
 
   // A player who adds up the fields, the machines and the store finds the whole crop.
   claim result.grain.crop_tons.units
-      == result.fields.sum(field => field.uncut_tons.units)
-        + result.machines.sum(machine => machine.holds_tons.units)
-        + result.grain.saved_tons.units
-        + result.grain.spoiled_by_heat_tons.units by {
-    // Without these two, the proof takes a long search.
-    prove result.fields.sum(field => field.uncut_tons.units) == harvest.standing()
-    prove result.machines.map(machine => machine.holds_tons.units)
-      == harvest.combines.map(combine => Int(combine.tank.kg))
-        + harvest.carts.map(cart => Int(cart.load.kg))
-        + [Int(harvest.yard.bin.kg)]
-  }
+    == result.fields.sum(field => field.uncut_tons.units)
+      + result.machines.sum(machine => machine.holds_tons.units)
+      + result.grain.saved_tons.units
+      + result.grain.spoiled_by_heat_tons.units
 
   season = coop.season
   CoopView {
@@ -93,7 +77,7 @@ pub fn CoopView.of(id: Str, coop: Coop) -> CoopView {
     }),
     forecast: season.forecast[season.days_run..].map(weather => WeatherView.of(weather)),
     fields: season.harvest.fields.map(field => FieldView.of(field, season.next_day())),
-    machines: season.harvest.machines().map(machine => MachineView.of(machine, season.harvest)),
+    machines: machine_views(season.harvest),
     symptoms: season.workshop.symptoms.map(symptom => SymptomView.of(symptom)),
     inspections: season.workshop.booked.map(part => BookingView {
       machine: part.machine.label(),
@@ -144,6 +128,24 @@ pub data MachineView { name: Text, fields: List<Text>, holds_tons: Tons }
 
 spec fn MachineView.shows(self, machine: Machine, held: Grain) -> Bool {
   @name == machine.label() and @holds_tons.units == held.kg
+}
+
+spec fn shows_machines(views: [MachineView], harvest: Harvest) -> Bool {
+  Harvest { combines, carts, yard, .. } = harvest
+  views.size == combines.size + carts.size + 1
+    and every at, combine in combines { views[at].shows(:combine(at), combine.tank) }
+    and every at, cart in carts { views[combines.size + at].shows(:cart(at), cart.load) }
+    and views[views.size - 1].shows(:dryer, yard.bin)
+}
+
+fn machine_views(harvest: Harvest) -> List<MachineView> {
+  claim shows_machines(result, harvest)
+  claim result.sum(view => view.holds_tons.units)
+    == harvest.combines.sum(combine => combine.tank.kg)
+      + harvest.carts.sum(cart => cart.load.kg)
+      + harvest.yard.bin.kg
+
+  harvest.machines().map(machine => MachineView.of(machine, harvest))
 }
 
 fn MachineView.of(machine: Machine, harvest: Harvest) -> MachineView {
