@@ -224,3 +224,19 @@ test "every kind of machine stands idle from 08:00, even while the mechanic is a
     expect not stops_at(inspection.to, inspections, []).has(inspection.part.machine)
   }
 }
+
+test "when the field that a combine is driving to gets finished, the harvest carries on" {
+  var season = Season(2, 1)
+  (alder_home, alder_hill, birch_home) = (0, 1, 3)
+  season.obey(:assign(:combine(0), [birch_home, alder_hill]))
+  season.obey(:assign(:combine(1), [alder_hill, alder_home]))
+  season.obey(:assign(:cart(0), [birch_home, alder_hill, alder_home]))
+  for cart in [1, 2] { season.obey(:assign(:cart(cart), [alder_hill, alder_home])) }
+  _ = season.run_day()
+
+  // The first combine sets out for alder-hill at 16:03, and the second finishes it at 16:20.
+  second = season.run_day()
+  expect second.timelines[0].spans.last_items(2).map(span => span.activity) == [:moving, :no_field]
+  expect second.closing.in_tanks == 0 and second.closing.in_carts == 0
+  expect season.run_day().cut_by_field[alder_home] > 100_000
+}
