@@ -26,6 +26,8 @@ pub fn Combine.new() -> Combine { Combine {} }
 
 pub fn Combine.is_in(self, field: Size) -> Bool { @field == field and @minutes_to_go == 0 }
 
+pub spec fn Combine.is_on_road(self) -> Bool { @field is some(field) and not @is_in(field) }
+
 pub fn Combine.is_full(self) -> Bool { @tank.kg == tank_kg }
 
 pub fn Combine.next_field(self, fields: [Field]) -> Size? {

@@ -106,6 +106,11 @@ pub fn Harvest.run_minute(edit self, now: Conditions) -> Work {
   claim is_cut_by((old self).standing() - @standing(), result.activities.count_of(:cutting))
   claim if not now.weather.is_fit_to_cut(now.minute) { not result.activities.has(:cutting) }
 
+  // No cart can reach a combine on the road, so one is never left there with nothing to do.
+  claim every at, activity in result.activities {
+    if @combines[at].is_on_road() { activity is :moving | :inspection | :breakdown }
+  }
+
   // A combine's parts wear in just the minutes that it's cutting, and a stopped machine's don't.
   claim every at, activity in result.activities {
     result.running.has(:combine(at)) == (activity is :cutting)

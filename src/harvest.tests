@@ -141,6 +141,31 @@ test "whatever the orders, grain only leaves a tank for a cart in the same field
   }
 }
 
+type Patch = Int where 0 <= it <= 2
+type Minutes = Int where 1 <= it <= 50
+
+// The fields are so small that they often run out while a combine or a cart is on its way.
+test "if the carts list every field, all that the combines are sent to is stored by morning" (
+  minutes_to_cut: [Minutes; 3],
+  routes: [[Patch; 2]; 3],
+  first_hauls: [Patch; 2],
+) {
+  fields = List.filled_by(3, at => Field("{at}", 0, 5 + 10 * at, 300 * minutes_to_cut[at], 13))
+  var harvest = Harvest(fields, 3, 2, Yard(20_000, 5_000)), sent = Set<Size>()
+  for at, picks in routes {
+    route = Set.of(picks.map(field => Size(field)))
+    harvest.assign(:combine(at), route.keys())
+    sent.add_all(route)
+  }
+
+  for at, first in first_hauls {
+    harvest.assign(:cart(at), List.filled_by(3, next => Size((first + next) % 3)))
+  }
+
+  _ = harvest.tally()
+  expect harvest.yard.stored == sent.keys().sum(field => fields[field].crop)
+}
+
 test "a combine wears while it cuts, a cart on the road, and the dryer while it has grain" {
   var harvest = harvest_with([[wet], []], [[wet], []]), minutes = Map<Machine, Int>()
   for minute in 0..100 {
