@@ -123,6 +123,8 @@ pub fn Harvest.run_minute(edit self, now: Conditions) -> Work {
   if not now.stops.has(:dryer) and @yard.dry() { running.push(:dryer) }
 
   for at in 0..@carts.size {
+    invariant every machine in running { machine is not :combine(_) }
+
     if now.stops.has(:cart(at)) { continue }
     target = @target_of(@carts[at], now)
     @carts[at].haul(target, @fields, edit @yard)
@@ -214,6 +216,10 @@ fn Harvest.run_combines(edit self, now: Conditions) -> List<Activity> {
     if now.stops.has(:combine(at)) { activity is not :cutting }
   }
 
+  claim every at, activity in result {
+    if @combines[at].is_on_road() { activity is :moving | :inspection | :breakdown }
+  }
+
   var activities = List<Activity>()
   for at in 0..@combines.size { activities.push(@run_combine(at, now)) }
   activities
@@ -235,8 +241,11 @@ fn Harvest.run_combine(edit self, at: Size, now: Conditions) -> Activity {
     none => {}
   }
 
-  field = @combines[at].next_field(@fields) else return :no_field
+  // A combine with nothing left to cut still ends its drive, so that a cart can empty its tank.
+  next = @combines[at].next_field(@fields)
+  field = next else @combines[at].field else return :no_field
   if @combines[at].drive_to(field) { return :moving }
+  if next is none { return :no_field }
   if not now.weather.is_fit_to_cut(now.minute) { return :dew }
   if @combines[at].is_full() { return @why_no_cart(field, now) }
   @combines[at].cut(edit @fields[field], now.weather, now.minute)
