@@ -240,3 +240,22 @@ test "when the field that a combine is driving to gets finished, the harvest car
   expect second.closing.in_tanks == 0 and second.closing.in_carts == 0
   expect season.run_day().cut_by_field[alder_home] > 100_000
 }
+
+// Two carts haul from a wet field and one from a nearly dry one, so the dryer's bin fills.
+fn first_day_with_lone_cart(lone: Size) -> Report {
+  var season = Season(3, 1)
+  (birch_home, cedar_river) = (3, 8)
+  season.obey(:assign(:combine(0), [cedar_river]))
+  season.obey(:assign(:combine(1), [birch_home]))
+  for cart in 0..3 {
+    season.obey(:assign(:cart(cart), [if cart == lone { birch_home } else { cedar_river }]))
+  }
+
+  season.run_day()
+}
+
+test "a cart gets its turn at a full bin, whatever its number" {
+  (first, last) = (first_day_with_lone_cart(0), first_day_with_lone_cart(2))
+  expect last.timelines[1].spans.any(span => span.activity is :dryer_full)
+  expect last.closing.stored == first.closing.stored and last.timelines == first.timelines
+}
