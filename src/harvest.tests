@@ -166,6 +166,38 @@ test "if the carts list every field, all that the combines are sent to is stored
   expect harvest.yard.stored == sent.keys().sum(field => fields[field].crop)
 }
 
+// This times each cart's wait from outside. The time that it's stopped for doesn't count.
+test "whatever the orders, no cart tips damp grain ahead of one that has waited longer" (
+  minutes_away: [Minutes; 3],
+  hauls: [Patch; 4],
+  stopped: Pick,
+) {
+  fields = List.filled_by(3, at => Field("{at}", 0, minutes_away[at], 500_000, 18 + at))
+  var harvest = Harvest(fields, 3, 4, Yard(10_000, 15_000)), waited = [0; 4]
+  for at in 0..3 { harvest.assign(:combine(at), [at]) }
+  for at, field in hauls { harvest.assign(:cart(at), [field]) }
+  for minute in 0..600 {
+    before = copy harvest.carts
+    stops = if 300 <= minute < 360 { broken(:cart(stopped)) } else { Stops() }
+    _ = harvest.run_minute(Conditions { weather: fair, minute, stops })
+
+    tipped = List.filled_by(4, at => before[at].load.kg - harvest.carts[at].load.kg)
+    waiting = [0, 1, 2, 3].filter(at => {
+      cart = before[at]
+      is_away = cart.is_on_road() or cart.is_in(hauls[at])
+      cart.load.kg > 0 and not is_away and not stops.has(:cart(at))
+    })
+
+    for held_up in waiting.filter(at => tipped[at] < min(before[at].load.kg, 2_000)) {
+      expect waiting.all(other => tipped[other] == 0 or waited[other] >= waited[held_up])
+    }
+
+    for at in waiting {
+      waited[at] = if harvest.carts[at].load.kg > 0 { waited[at] + 1 } else { 0 }
+    }
+  }
+}
+
 test "a combine wears while it cuts, a cart on the road, and the dryer while it has grain" {
   var harvest = harvest_with([[wet], []], [[wet], []]), minutes = Map<Machine, Int>()
   for minute in 0..100 {
