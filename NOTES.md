@@ -22,6 +22,7 @@
 ## Other rules that a player would notice
 - A day runs from 08:00 to 08:00. Carts and the dryer work on through the night, and a timeline ends when cutting does.
 - If the last field on a combine's list is finished while it's driving there, it still arrives, and waits there for a cart.
+- At a full bin, the cart that has waited longest tips first. Time at an inspection doesn't count, and a tie goes to the lower number. A dry load never waits.
 - The whole forecast is known from the start, and is always right.
 - There are two combines and three carts for two or three farms, three and five for four farms, and four and six for more. The crop and the dryer grow with the combines.
 - One player can play alone, since every farm's fields are in the co-op whether or not someone has joined for it.

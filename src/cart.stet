@@ -13,6 +13,7 @@ pub type Cart {
   pub route: List<Size> = [],  // the fields to serve, the most pressing first
   place: Place = :yard,
   pub readonly load: Grain = Grain.empty(),
+  pub readonly minutes_waited: Size = 0,  // in the yard, to tip this load
 }
   claim @load.kg <= cart_kg
 
@@ -47,6 +48,7 @@ pub fn Cart.haul(edit self, target: Size?, fields: [Field], edit yard: Yard) {
   match @place {
     :yard => if @load.kg > 0 {
       yard.receive(edit @load, tip_kg_per_minute)
+      @minutes_waited = if @load.kg > 0 { @minutes_waited + 1 } else { 0 }
     } else if target is some(field) {
       @place = :outbound(field, fields[field].minutes_away)
     }

@@ -122,7 +122,7 @@ pub fn Harvest.run_minute(edit self, now: Conditions) -> Work {
   if now.minute % 60 == 0 { @yard.heat() }
   if not now.stops.has(:dryer) and @yard.dry() { running.push(:dryer) }
 
-  for at in 0..@carts.size {
+  for at in @carts_in_turn() {
     invariant every machine in running { machine is not :combine(_) }
 
     if now.stops.has(:cart(at)) { continue }
@@ -153,6 +153,11 @@ spec fn is_stuck(combine: Combine, carts: [Cart]) -> Bool {
 
 spec fn are_together(combine: Combine, cart: Cart) -> Bool {
   combine.field is some(field) and combine.is_in(field) and cart.is_in(field)
+}
+
+// The cart that has waited longest gets the room in the dryer's bin first.
+fn Harvest.carts_in_turn(self) -> List<Size> {
+  List.filled_by(@carts.size, at => Size(at)).sorted_by(at => -@carts[at].minutes_waited)
 }
 
 // A cart serves the first field on its route where a combine can use it.
