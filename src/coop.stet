@@ -47,10 +47,16 @@ pub type Coop {
     }
   }
   claim every method except [run_day] { @season.account() == (old @season).account() }
+  // Nobody is marked as having agreed except by agreeing, not even a newcomer.
+  claim every method except [agree] {
+    every neighbor in @neighbors { neighbor.agreed_to is none or (old @neighbors).has(neighbor) }
+  }
 
 pub Coop is Equal, store.Row
 
 pub fn Coop.new(take terms: Terms, member: Str, member_name: Str, now: Moment) -> Coop {
+  claim every neighbor in result.neighbors { neighbor.agreed_to is none }
+
   season = Season(terms.farms, terms.seed)
   evening = terms.new_evening(now)
   Coop {
