@@ -1,15 +1,5 @@
 # Notes
 
-## Open questions about the spec
-- **When does the next day run?** SPEC.md doesn't say how long an evening is. Here it ends when every neighbor is ready, or when the co-op's own time limit is up, so one absent player can't stall the rest.
-- **Who may assign a shared machine?** Here any neighbor may, and the latest order stands. Grain is pooled, and the co-op has one score.
-- **Is "dry grain" the grain's weight without its water?** It's taken so. Every ton in the game is dry matter, so drying never changes a total.
-- **Can a part fail from anything but wear?** SPEC.md leaves room for it. Here none does, so every breakdown was a choice.
-- **Does a full combine's "stop" include the road?** Here it stops cutting, but still drives to its next field with a full tank. If it stopped outright, it would be stuck until a cart was sent to its old field.
-- **Must the secrets hold against a player who cheats?** It's taken that they needn't. A founder who picks the `seed` can play it first in another co-op, and anyone with this code can find a drawn seed from the forecast in under a minute. A longer seed would stop that search.
-- **Should a breakdown's cost ever be negative?** Here it's the day's real difference, so a breakdown that happens to relieve a poor plan shows as a gain. With random plans about one in eight does, and a few by over 100 tons. The alternative is to price the hours that the machine lost.
-- **Should a spare cart move on down its list?** Here it doesn't. Three carts with the same list all serve its first working field, while a combine in the second stands as `no_cart_sent`.
-
 ## Rules that must always hold
 1. A combine stops whenever its tank is full and no cart is beside it.
 2. Every kilogram of dry grain is accounted for, from field to store. None appears, and none goes missing.
@@ -22,6 +12,13 @@
 9. A part only fails within the life that the handbook gives it.
 
 ## Other rules that a player would notice
+- An evening ends when every neighbor is ready, or when the co-op's own time limit is up, so one absent player can't stall the rest.
+- Any neighbor may assign any machine, and the latest order stands. Grain is pooled, and the co-op has one score.
+- Dry grain means dry matter. Every ton in the game is weighed without its water, so drying never changes a total.
+- Parts fail only from wear, so every breakdown was a choice.
+- A full combine stops cutting, but may drive to its next field.
+- The secrets needn't hold against someone who picks the `seed`, or searches for it from the forecast.
+- A spare cart doesn't move on down its list. Three carts with the same list all serve its first working field.
 - A day runs from 08:00 to 08:00. Carts and the dryer work on through the night, and a timeline ends when cutting does.
 - If the last field on a combine's list is finished while it's driving there, it still arrives, and waits there for a cart.
 - At a full bin, the cart that has waited longest tips first. Time at an inspection doesn't count, and a tie goes to the lower number. A dry load never waits.
@@ -36,5 +33,5 @@
 - A part that's been inspected or repaired lasts the rest of the season.
 - Grain is two points damper for two hours after the dew lifts. It only spoils by heat in the dryer's bin.
 - After the rain, the account counts all that wasn't stored as spoiled, while `uncut_tons` and `holds_tons` still show where it lies.
-- A breakdown's cost is for its own day, even if the co-op catches up later, and may be negative. The costs of single breakdowns needn't add up to the day's, which is from a run with none at all.
+- A breakdown's cost is its own day's real difference, even when that's negative, or the co-op catches up later. The costs of single breakdowns needn't add up to the day's, which is from a run with none at all.
 - A cost per hour only counts hours up to the end of cutting, except for the dryer's. If two parts of a machine fail together, the day's total counts their hours once.
