@@ -10,7 +10,7 @@ import server/verbs { Verbs }
 import ./coop { set_coop_secrets }
 import ./workshop { Secret, lives_left }
 import server/scenarios {
-  Reply, TestClient, anonymous, as_user, day, kill, power_loss, start, wait,
+  Reply, TestClient, anonymous, as_user, day, kill, move_clock, power_loss, start, wait,
 }
 
 pub fn with_server(scenario: fn()) { scenarios.run(main, scenario) }
@@ -469,4 +469,39 @@ test "each route keeps co-ops apart" with scenarios {
 
 test "no sequence of requests breaks a rule" (seed: request_search.Seed) with scenarios {
   request_search.run(with_server, seed, set_up_customer)
+}
+
+// The server saved this on 2027-01-09, before it had `carts_elsewhere` and while it took any name.
+// Ann's co-op is named " ", and has played a day on seed 1, with combine-1 in alder-home, combine-2
+// in birch-home and both of those on each cart's list.
+const old_data: [(Str, [u8])] = embed "../test/old_data/"
+
+// A scene can't check a real password's hash, so Ann goes on with the session that's in that data.
+const old_session = "s_b9f8387e59f0eb1b702f1f9422980c10"
+
+test "a co-op that an earlier build saved keeps its name and its report, and plays on"
+    with scenarios {
+  scenarios.run(main, autostart: false, settings: ["DATA=."], files: old_data, () => {
+    move_clock(day * -51)  // from March 1, to the co-op's second evening
+    start([])
+    ann = as_user("ann").with_header("authorization", "Bearer {old_session}")
+    listed = ann.get("/coops")
+    expect listed.int_at("coops.size") == 1 and listed.text_at("coops.0.name") == " "
+    coop = "/coops/{listed.text_at("coops.0.id")}"
+    first = ann.get("{coop}/days/1/report")
+    expect first.json_at("saved_tons") == "181.424"
+    expect first.json_at("combines.1.minutes")
+      == `{"moving":30,"dew":105,"cutting":20,"no_cart_sent":565}`
+    expect first.json_at("combines.1.timeline.3")
+      == `{"from":"10:35","to":"20:00","activity":"no_cart_sent"}`
+
+    expect agree(ann, coop).status() == 200 and day_soon(ann, coop) == 3
+    second = ann.get("{coop}/days/2/report")
+    expect second.text_at("coop") == " " and second.json_at("saved_tons") == "182.038"
+
+    kill()
+    start([])
+    expect ann.get("{coop}/days/1/report").body == first.body
+    expect ann.get("{coop}/days/2/report").body == second.body
+  })
 }

@@ -1,0 +1,2 @@
+
+630794675 13958 14 2 5488
