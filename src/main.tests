@@ -498,6 +498,8 @@ test "a co-op that an earlier build saved keeps its name and its report, and pla
     expect agree(ann, coop).status() == 200 and day_soon(ann, coop) == 3
     second = ann.get("{coop}/days/2/report")
     expect second.text_at("coop") == " " and second.json_at("saved_tons") == "182.038"
+    expect second.json_at("combines.1.timeline.2")
+      == `{"from":"10:05","to":"13:30","activity":"carts_elsewhere"}`
 
     kill()
     start([])

@@ -1,7 +1,7 @@
 // Plays whole seasons over HTTP, and checks them with nothing but what a player is sent. The types
 // here aren't the server's, so a renamed or misplaced field is noticed.
 import json { Json }
-import server/scenarios { TestClient, anonymous, wait }
+import server/scenarios { Reply, TestClient, anonymous, wait }
 import ./main { agree, found_coop, sign_up, with_server }
 
 with scenarios
@@ -317,5 +317,89 @@ test "an inspection finds a part worn if it fails for a team that plays the same
     }
 
     expect saved >= 6 and silenced >= 6
+  })
+}
+
+const alder = `{"fields":["alder-home"]}`
+const birch = `{"fields":["birch-home"]}`
+const alder_first = `{"fields":["alder-home","birch-home"]}`
+const birch_first = `{"fields":["birch-home","alder-home"]}`
+
+// Returns a new co-op with combine-1 in alder-home, combine-2 in birch-home, and these carts'
+// lists.
+fn coop_with_carts(player: TestClient, carts: [Str]) -> Text {
+  coop = found_coop(player)
+  machines = "{coop}/days/1/machines"
+  expect player.put("{machines}/combine-1", alder).status() == 200
+  expect player.put("{machines}/combine-2", birch).status() == 200
+  for at, fields in carts {
+    expect player.put("{machines}/cart-{at + 1}", fields).status() == 200
+  }
+
+  coop
+}
+
+fn play_day(player: TestClient, coop: Str) -> Reply {
+  day = agree(player, coop).int_at("day")
+  wait(2s)
+  player.get("{coop}/days/{day}/report")
+}
+
+fn timeline_of(report: Reply, combine: Str) -> List<Text> {
+  sent = json.decode<SentReport>(report.body).combines.first_where(each => each.name == combine)
+    else panic("a report has every combine")
+  sent.timeline.map(span => "{span.activity} until {span.to}")
+}
+
+test "a combine whose carts are all serving an earlier field is told that they're elsewhere" {
+  with_server(() => {
+    ann = sign_up("ann")
+    coop = coop_with_carts(ann, [alder_first, alder_first, alder_first])
+    first = play_day(ann, coop)
+    expect timeline_of(first, "combine-2") == [
+      "moving until 08:30",
+      "dew until 10:15",
+      "cutting until 10:35",
+      "carts_elsewhere until 20:00",
+    ]
+    expect first.json_at("combines.1.minutes")
+      == `{"moving":30,"dew":105,"cutting":20,"carts_elsewhere":565}`
+    expect first.json_at("cut_tons") == "181.500" and first.json_at("saved_tons") == "181.424"
+
+    second = play_day(ann, coop)
+    expect timeline_of(second, "combine-2") == [
+      "dew until 09:45",
+      "cutting until 10:05",
+      "carts_elsewhere until 13:30",
+      "carts_busy until 13:43",
+      "cutting until 19:45",
+    ]
+    expect second.json_at("saved_tons") == "182.038"
+
+    // It's the same if just one cart lists the field.
+    one_lists_it = play_day(ann, coop_with_carts(ann, [alder, alder, alder_first]))
+    for key in ["combines", "cut_tons", "saved_tons"] {
+      expect one_lists_it.json_at(key) == first.json_at(key)
+    }
+  })
+}
+
+test "a combine whose field is on no cart's list is told that no cart was sent" {
+  with_server(() => {
+    ann = sign_up("ann")
+    report = play_day(ann, coop_with_carts(ann, [alder, alder, alder]))
+    expect timeline_of(report, "combine-2")[2..]
+      == ["cutting until 10:35", "no_cart_sent until 20:00"]
+    expect report.json_at("saved_tons") == "175.429"
+  })
+}
+
+test "putting its field first on one cart's list gets a combine going again" {
+  with_server(() => {
+    ann = sign_up("ann")
+    report = play_day(ann, coop_with_carts(ann, [alder_first, alder_first, birch_first]))
+    expect not report.contains("carts_elsewhere") and not report.contains("no_cart_sent")
+    expect report.int_at("combines.1.minutes.cutting") == 356
+    expect report.json_at("saved_tons") == "249.787"
   })
 }
