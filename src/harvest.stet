@@ -106,6 +106,10 @@ pub fn Harvest.run_minute(edit self, now: Conditions) -> Work {
   claim is_cut_by((old self).standing() - @standing(), result.activities.count_of(:cutting))
   claim if not now.weather.is_fit_to_cut(now.minute) { not result.activities.has(:cutting) }
 
+  // What's said of a combine's carts is true of the lists that the players gave them.
+  claim every at, activity in result.activities { fits_lists(activity, @combines[at], @carts) }
+  claim @carts.map(cart => cart.route) == (old @carts).map(cart => cart.route)
+
   // No cart can reach a combine on the road, so one is never left there with nothing to do.
   claim every at, activity in result.activities {
     if @combines[at].is_on_road() { activity is :moving | :inspection | :breakdown }
@@ -153,6 +157,12 @@ spec fn is_stuck(combine: Combine, carts: [Cart]) -> Bool {
 
 spec fn are_together(combine: Combine, cart: Cart) -> Bool {
   combine.field is some(field) and combine.is_in(field) and cart.is_in(field)
+}
+
+spec fn fits_lists(activity: Activity, combine: Combine, carts: [Cart]) -> Bool {
+  if activity is :no_cart_sent {
+    combine.field is some(field) and every cart in carts { not cart.route.has(field) }
+  }
 }
 
 // The cart that has waited longest gets the room in the dryer's bin first.

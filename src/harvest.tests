@@ -141,6 +141,25 @@ test "whatever the orders, grain only leaves a tank for a cart in the same field
   }
 }
 
+// A cart's list counts even while the cart is stopped, so one machine is, for an hour.
+test "whatever the orders, a combine is only told that no cart was sent if none lists its field" (
+  fields: [Pick; 2],
+  hauls: [[Pick; 2]; 2],
+  stopped: Pick,
+  cause: StopCause,
+) {
+  lists = hauls.map(route => Set.of(route.map(field => Size(field))).keys())
+  var harvest = harvest_with(fields.map(field => [Size(field)]), lists)
+  for minute in 0..200 {
+    stops = Stops(if 100 <= minute < 160 { [(harvest.machines()[stopped], cause)] } else { [] })
+    work = harvest.run_minute(Conditions { weather: fair, minute, stops })
+    for at, activity in work.activities {
+      is_listed = lists.any(list => list.has(fields[at]))
+      if activity is :no_cart_sent { expect not is_listed }
+    }
+  }
+}
+
 type Patch = Int where 0 <= it <= 2
 type Minutes = Int where 1 <= it <= 50
 
