@@ -10,6 +10,7 @@
 7. The timeline explains every minute of each combine's working day.
 8. Nothing that we're sent says whether a noise is harmless, or how long its part has left, until it fails or is inspected. Its loudness is the only hint.
 9. A part only fails within the life that the handbook gives it.
+10. A new report only says `no_cart_sent` when no cart had that combine's field on its list, and only says `carts_elsewhere` when one did.
 
 ## Other rules that a player would notice
 - An evening ends when every neighbor is ready, or when the co-op's own time limit is up, so one absent player can't stall the rest.
@@ -22,6 +23,7 @@
 - A day runs from 08:00 to 08:00. Carts and the dryer work on through the night, and a timeline ends when cutting does.
 - If the last field on a combine's list is finished while it's driving there, it still arrives, and waits there for a cart.
 - At a full bin, the cart that has waited longest tips first. Time at an inspection doesn't count, and a tie goes to the lower number. A dry load never waits.
+- A report that was stored before there was a `carts_elsewhere` says `no_cart_sent` for both.
 - The whole forecast is known from the start, and is always right.
 - There are two combines and three carts for two or three farms, three and five for four farms, and four and six for more. The crop and the dryer grow with the combines.
 - One player can play alone, since every farm's fields are in the co-op whether or not someone has joined for it.

@@ -160,8 +160,9 @@ spec fn are_together(combine: Combine, cart: Cart) -> Bool {
 }
 
 spec fn fits_lists(activity: Activity, combine: Combine, carts: [Cart]) -> Bool {
-  if activity is :no_cart_sent {
-    combine.field is some(field) and every cart in carts { not cart.route.has(field) }
+  if activity is :no_cart_sent | :carts_elsewhere {
+    combine.field is some(field)
+      and (activity is :carts_elsewhere) == any cart in carts { cart.route.has(field) }
   }
 }
 
@@ -225,6 +226,7 @@ fn Harvest.run_combines(edit self, now: Conditions) -> List<Activity> {
     if activity.is_waiting_for_cart() { @combines[at].is_full() }
   }
 
+  claim every at, activity in result { fits_lists(activity, @combines[at], @carts) }
   claim is_cut_by((old self).standing() - @standing(), result.count_of(:cutting))
   claim if not now.weather.is_fit_to_cut(now.minute) { not result.has(:cutting) }
   claim every at, activity in result {
@@ -273,7 +275,10 @@ fn Harvest.why_no_cart(self, field: Size, now: Conditions) -> Activity {
 
   sent =
     List.filled_by(@carts.size, at => Size(at)).filter(at => @target_of(@carts[at], now) == field)
-  if sent.is_empty() { return :no_cart_sent }
+  if sent.is_empty() {
+    return if @carts.any(cart => cart.route.has(field)) { :carts_elsewhere } else { :no_cart_sent }
+  }
+
   if sent.any(at => @carts[at].is_queueing(@yard)) {
     return if now.stops.has(:dryer) { :dryer_stopped } else { :dryer_full }
   }

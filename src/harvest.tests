@@ -80,6 +80,12 @@ test "a cart leaves a broken combine for the next field on its route" {
   expect tallies[0][:breakdown] == 630 and tallies[1][:cutting] == 600
 }
 
+test "a cart that lists a combine's field after another is elsewhere, even while it's stopped" {
+  stops = each(Stops(), broken(:cart(0)), Stops([(Machine.cart(0), StopCause.inspection)]))
+  var harvest = harvest_with([[near], [far]], [[near, far]])
+  expect harvest.tally(stops)[1][:carts_elsewhere] == 580
+}
+
 test "two combines in a field share one cart, and the fuller tank goes first" {
   var harvest = harvest_with([[near], [near]], [[near]])
   for minute in 0..60 {
@@ -142,7 +148,7 @@ test "whatever the orders, grain only leaves a tank for a cart in the same field
 }
 
 // A cart's list counts even while the cart is stopped, so one machine is, for an hour.
-test "whatever the orders, a combine is only told that no cart was sent if none lists its field" (
+test "whatever the orders, `no_cart_sent` and `carts_elsewhere` are true of the carts' lists" (
   fields: [Pick; 2],
   hauls: [[Pick; 2]; 2],
   stopped: Pick,
@@ -156,6 +162,7 @@ test "whatever the orders, a combine is only told that no cart was sent if none 
     for at, activity in work.activities {
       is_listed = lists.any(list => list.has(fields[at]))
       if activity is :no_cart_sent { expect not is_listed }
+      if activity is :carts_elsewhere { expect is_listed }
     }
   }
 }

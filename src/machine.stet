@@ -24,7 +24,7 @@ pub fn Stops.cause(self, machine: Machine) -> StopCause? {
 
 pub fn Stops.has(self, machine: Machine) -> Bool { @cause(machine) is not none }
 
-// What a combine did in one minute. The last five are the reasons that it stood with a full tank.
+// What a combine did in one minute. The last six are the reasons that it stood with a full tank.
 pub type Activity =
   | cutting
   | dew
@@ -33,11 +33,13 @@ pub type Activity =
   | inspection
   | breakdown
   | no_cart_sent
+  | carts_elsewhere
   | carts_busy
   | cart_stopped
   | dryer_full
   | dryer_stopped
 
 pub spec fn Activity.is_waiting_for_cart(self) -> Bool {
-  self is :no_cart_sent | :carts_busy | :cart_stopped | :dryer_full | :dryer_stopped
+  self is :no_cart_sent | :carts_elsewhere | :carts_busy | :cart_stopped | :dryer_full
+    | :dryer_stopped
 }
