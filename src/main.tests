@@ -60,6 +60,32 @@ test "a co-op needs a name, and two to six farms" with scenarios {
   })
 }
 
+fn found_named(founder: TestClient, name: Str) -> Reply {
+  founder.post("/coops", json.object().put("name", name).finish())
+}
+
+fn is_name_refusal(reply: Reply) -> Bool {
+  reply.status() == 400
+    and reply.text_at("error") == "bad_request"
+    and reply.text_at("field") == "name"
+}
+
+test "a name that's only white space or has a control character is refused like an empty one"
+    with scenarios {
+  with_server(() => {
+    ann = sign_up("ann")
+    for name in ["", " ", "\t", "a\nb", "a\u{1b}[2Jb", "\u{a0}\u{3000}", "a".repeat(81)] {
+      expect is_name_refusal(found_named(ann, name))
+    }
+
+    expect ann.get("/coops").int_at("coops.size") == 0
+    for at, name in [" Valley ", "Vallée 🌾"] {
+      expect found_named(ann, name).text_at("name") == name
+      expect ann.get("/coops").text_at("coops.{at}.name") == name
+    }
+  })
+}
+
 test "a new co-op shows its fields, machines and forecast, but not its seed" with scenarios {
   with_server(() => {
     ann = sign_up("ann")
