@@ -12,6 +12,13 @@ import ./weather { Day }
 pub type CoopName = Text where 1 <= it.char_count() <= 80
 pub type EveningMinutes = Int where 1 <= it <= 30 * 24 * 60
 
+// Whether a name has something other than white space, and no control character.
+pub fn is_readable(name: Str) -> Bool {
+  chars = name.char_list()
+  chars.any(char => not char.is_space())
+    and not chars.any(char => char is '\u{0}'..='\u{1f}' | '\u{7f}'..='\u{9f}')
+}
+
 // What's fixed when a co-op is founded. Players only see the seed once the season is over.
 pub data Terms { name: CoopName, farms: FarmCount, seed: u32, evening_minutes: EveningMinutes }
 
@@ -55,6 +62,7 @@ pub type Coop {
 pub Coop is Equal, store.Row
 
 pub fn Coop.new(take terms: Terms, member: Str, member_name: Str, now: Moment) -> Coop {
+  proved require is_readable(terms.name)
   claim every neighbor in result.neighbors { neighbor.agreed_to is none }
 
   season = Season(terms.farms, terms.seed)

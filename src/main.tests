@@ -86,6 +86,40 @@ test "a name that's only white space or has a control character is refused like 
   })
 }
 
+// These have the characters on both sides of each limit. A joiner holds an emoji's parts together.
+table Letter     | spelling: Str | is_space: Bool | is_control: Bool {
+  null           | "\u{0}"       | false          | true
+  line_feed      | "\n"          | true           | true
+  unit_separator | "\u{1f}"      | false          | true
+  space          | " "           | true           | false
+  tilde          | "~"           | false          | false
+  delete         | "\u{7f}"      | false          | true
+  next_line      | "\u{85}"      | true           | true
+  last_control   | "\u{9f}"      | false          | true
+  no_break_space | "\u{a0}"      | true           | false
+  joiner         | "\u{200d}"    | false          | false
+  line_separator | "\u{2028}"    | true           | false
+  wide_space     | "\u{3000}"    | true           | false
+  sheaf          | "🌾"          | false          | false
+}
+
+test "a name is kept as sent, unless it's all white space or has a control character" (
+  letters: List<Letter>,
+) with scenarios {
+  with_server(() => {
+    ann = sign_up("ann")
+    name = letters.map(letter => letter.spelling).join("")
+    reply = found_named(ann, name)
+    if letters.size > 80
+        or letters.all(each => each.is_space)
+        or letters.any(each => each.is_control) {
+      expect is_name_refusal(reply) and ann.get("/coops").int_at("coops.size") == 0
+    } else {
+      expect reply.status() == 201 and ann.get("/coops").text_at("coops.0.name") == name
+    }
+  })
+}
+
 test "a new co-op shows its fields, machines and forecast, but not its seed" with scenarios {
   with_server(() => {
     ann = sign_up("ann")
