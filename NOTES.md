@@ -1,5 +1,8 @@
 # Notes
 
+## Open questions about the spec
+- **Should a name of only invisible characters be refused too?** White space is taken to be Unicode's White_Space, which has the no-break and wide spaces. A zero-width space (U+200B) or a Hangul filler (U+3164) is neither that nor a control character, so a name of just those is accepted, though it shows as blank.
+
 ## Rules that must always hold
 1. A combine stops whenever its tank is full and no cart is beside it.
 2. Every kilogram of dry grain is accounted for, from field to store. None appears, and none goes missing.

@@ -9,11 +9,16 @@ import ./report { Report }
 import ./season { Order, Season }
 import ./weather { Day }
 
+// A stored co-op may have any of these names, and a new one's also has to be readable.
 pub type CoopName = Text where 1 <= it.char_count() <= 80
+
+pub type ReadableName = CoopName
+  where is_readable(it), "can't be only white space, or have a control character"
+
 pub type EveningMinutes = Int where 1 <= it <= 30 * 24 * 60
 
 // Whether a name has something other than white space, and no control character.
-pub fn is_readable(name: Str) -> Bool {
+fn is_readable(name: Str) -> Bool {
   chars = name.char_list()
   chars.any(char => not char.is_space())
     and not chars.any(char => char is '\u{0}'..='\u{1f}' | '\u{7f}'..='\u{9f}')

@@ -31,6 +31,24 @@ test "a newcomer has to agree too, and agreeing twice doesn't stand in for them"
   expect not coop.is_open(start)
 }
 
+test "of all characters, just the controls spoil a name, and white space can't be the whole of it" {
+  var spoilers = List<Int>(), blanks = List<Int>()
+  for code in 0..=0x10ffff {
+    char = Char.of(u32(code)) else continue
+    if not is_readable("a{char}b") {
+      spoilers.push(code)
+    } else if not is_readable("{char}") {
+      blanks.push(code)
+    }
+  }
+
+  expect spoilers == List.filled_by(32, at => at) + List.filled_by(33, at => 0x7f + at)
+  expect blanks
+    == [0x20, 0xa0, 0x1680]
+      + List.filled_by(11, at => 0x2000 + at)
+      + [0x2028, 0x2029, 0x202f, 0x205f, 0x3000]
+}
+
 pub fn set_coop_secrets(edit coop: Coop, secret: Secret) {
   set_season_secrets(edit coop.season, secret)
 }

@@ -4,7 +4,7 @@ import json { Json }
 import server/http { Created, Reply, Request, Response, SignedIn }
 import server/saved_state { Tx }
 import server/verbs { Verbs }
-import ./coop { Coop, CoopName, EveningMinutes, Terms }
+import ./coop { Coop, EveningMinutes, ReadableName, Terms }
 import ./field { FarmCount }
 import ./state { database }
 import ./views { CoopSummary, CoopView }
@@ -19,7 +19,7 @@ pub fn add_routes(edit router: http.Router<Text>) {
 }
 
 data NewCoop is Json {
-  name: CoopName,
+  name: ReadableName,
   farms: FarmCount = 3,
   evening_minutes: EveningMinutes = 24 * 60,
   seed: u32?,
