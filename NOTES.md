@@ -1,7 +1,7 @@
 # Notes
 
 ## Open questions about the spec
-- **Should a name of only invisible characters be refused too?** White space is taken to be Unicode's White_Space, which has the no-break and wide spaces. A zero-width space (U+200B) or a Hangul filler (U+3164) is neither that nor a control character, so a name of just those is accepted, though it shows as blank.
+None.
 
 ## Rules that must always hold
 1. A combine stops whenever its tank is full and no cart is beside it.
@@ -11,9 +11,11 @@
 5. A day doesn't run early unless every one of us agreed to the plan as it stands.
 6. Only our co-op's neighbors can see it or give it orders.
 7. The timeline explains every minute of each combine's working day.
-8. Nothing that we're sent says whether a noise is harmless, or how long its part has left, until it fails or is inspected. Its loudness is the only hint.
+8. Nothing that we're sent says whether a noise is harmless, or how long its part has left, until it fails or is inspected. Its loudness is the only hint. These secrets end with the season, in the debrief alone.
 9. A part only fails within the life that the handbook gives it.
 10. A new report only says `no_cart_sent` when no cart had that combine's field on its list, and only says `carts_elsewhere` when one did.
+11. A debrief's `saved_if_left_tons` and each of its choices are exactly what a co-op with our seed and those orders would save. So the choice that we really made shows what we really saved.
+12. Reading a debrief changes nothing, and it's the same for every neighbor, every time.
 
 ## Other rules that a player would notice
 - An evening ends when every neighbor is ready, or when the co-op's own time limit is up, so one absent player can't stall the rest.
@@ -38,5 +40,11 @@
 - A part that's been inspected or repaired lasts the rest of the season.
 - Grain is two points damper for two hours after the dew lifts. It only spoils by heat in the dryer's bin.
 - After the rain, the account counts all that wasn't stored as spoiled, while `uncut_tons` and `holds_tons` still show where it lies.
-- A breakdown's cost is its own day's real difference, even when that's negative, or the co-op catches up later. The costs of single breakdowns needn't add up to the day's, which is from a run with none at all.
+- In a report, a breakdown's cost is its own day's real difference, even when that's negative, or the co-op catches up later. The costs of single breakdowns needn't add up to the day's, which is from a run with none at all.
 - A cost per hour only counts hours up to the end of cutting, except for the dryer's. If two parts of a machine fail together, the day's total counts their hours once.
+- White space in a co-op's name is Unicode's White_Space. A name of only zero-width characters is accepted, though it shows as blank.
+- There's no debrief until day 6 has run, and none for a co-op that ran a day before plans were kept.
+- A replay is the whole season again, with the same luck and each day's plan as it stood when that day ran, but for one change. All the parts wear as they then would. A booking whose part has no symptom that evening is skipped, takes no time, and isn't one of the mechanic's six.
+- A debrief's costs run to the rain. They come from replays in which one part, or every part, never fails, though an inspection still replaces a worn one. Their minutes are the real season's.
+- A debrief has each noise that a report of days 1 to 5 listed. Its choices are the later days on which the part hadn't yet failed and the mechanic had room, so there may be none. The inspection goes last in the queue, except on the day that it really happened.
+- A noise's best day is the latest of the choices that save most, if that beats leaving it. A harmless noise has none.
