@@ -25,12 +25,18 @@ table fleet(farms: FarmCount) -> (Size, Size) {
   5 or 6 => (4, 6)
 }
 
+// The orders for one day: each combine's and cart's fields, and the mechanic's queue.
+pub data DayPlan { routes: List<(Machine, List<Size>)>, inspections: List<Part> }
+
 pub type Season {
   pub readonly forecast: List<Weather>,
   pub readonly days_run: Size = 0,
   pub readonly harvest: Harvest,
   pub readonly workshop: Workshop,
   pub readonly breakdown_cost: Cost = Cost {},
+
+  // Each day's, as it stood when the day ran. Days that an earlier build ran are missing.
+  pub readonly plans: List<DayPlan> = [],
 }
   claim @forecast.size == season_days and @days_run <= season_days
   claim every at, weather in @forecast { weather.day == at + 1 }
@@ -40,6 +46,7 @@ pub type Season {
   }
   // Nor does any grain move, so a day opens with the account that the last one closed with.
   claim every method except [run_day] { @account() == (old self).account() }
+  claim every method except [run_day] { @plans == old @plans }
 
 pub Season is Equal, store.Row
 
@@ -72,6 +79,14 @@ pub fn Season.obey(edit self, order: Order) {
     :book(part) => @workshop.book(part)
     :cancel(part) => @workshop.cancel(part)
   }
+}
+
+// The plan as it stands.
+pub fn Season.plan(self) -> DayPlan {
+  Harvest { combines, carts, .. } = @harvest
+  routes = List.filled_by(combines.size, at => (Machine.combine(at), copy combines[at].route))
+    + List.filled_by(carts.size, at => (Machine.cart(at), copy carts[at].route))
+  DayPlan { routes, inspections: @workshop.booked }
 }
 
 // The rain takes whatever isn't in the store by the morning after it.
@@ -111,6 +126,7 @@ pub fn Season.run_day(edit self) -> Report {
   claim result.opening.adds_up() and result.closing.adds_up()
   claim result.closing.crop == result.opening.crop
   claim result.opening == (old self).account() and result.closing == @account()
+  claim @plans == old @plans + [(old self).plan()]
 
   // Grain only moves forward, so a day never takes back what an earlier one saved.
   claim result.closing.stored >= result.opening.stored
@@ -155,6 +171,7 @@ pub fn Season.run_day(edit self) -> Report {
 
   weather = @forecast[@days_run]
   opening = @account()
+  @plans.push(@plan())
   inspections = @workshop.inspect()
   morning = Morning { harvest: @harvest, workshop: @workshop, weather, inspections }
   (timelines, breakdowns) = work_day(edit @harvest, edit @workshop, weather, inspections)

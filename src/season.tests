@@ -259,3 +259,25 @@ test "a cart gets its turn at a full bin, whatever its number" {
   expect last.timelines[1].spans.any(span => span.activity is :dryer_full)
   expect last.closing.stored == first.closing.stored and last.timelines == first.timelines
 }
+
+test "each day's plan is kept as it stood when the day ran" {
+  var season = Season(2, 1)
+  season.assign_sensibly()
+  first = season.plan()
+  _ = season.run_day()
+
+  noisy = season.workshop.symptoms.map(symptom => symptom.part)
+  for part in noisy.reversed() { season.obey(:book(part)) }
+  season.obey(:cancel(noisy[0]))
+  for field in 1..=2 { season.obey(:assign(:cart(2), [field])) }
+  for _ in 2..=3 { _ = season.run_day() }
+
+  routes = first.routes[..4] + [(Machine.cart(2), [2])]
+  expect first.routes.map(((machine, _)) => machine) == season.harvest.machines()[..5]
+  expect noisy.size >= 3
+    and season.plans == [
+      first,
+      DayPlan { routes, inspections: noisy[1..].reversed() },
+      DayPlan { routes, inspections: [] },
+    ]
+}
