@@ -2,7 +2,7 @@
 // code.
 part of workshop
 
-// Everything that can be done to a workshop.
+// Everything that can be done to a workshop, outside a replay.
 pub type Event =
   | book(Part)
   | cancel(Part)

@@ -238,7 +238,7 @@ fn working_minutes(breakdown: Breakdown, weather: Weather) -> Int {
   min(breakdown.to, ends) - min(breakdown.from, ends)
 }
 
-fn work_day(
+pub fn work_day(
   edit harvest: Harvest,
   edit workshop: Workshop,
   weather: Weather,

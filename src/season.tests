@@ -26,6 +26,19 @@ fn Season.run_out(edit self) -> List<Report> {
   reports
 }
 
+// Plays to the rain, and has the first few noises inspected each morning.
+pub fn play_sensibly(take start: Season, inspections_a_day: Size) -> Season {
+  var season = start
+  season.assign_sensibly()
+  while not season.is_over() {
+    noisy = season.workshop.symptoms.map(symptom => symptom.part)
+    for part in noisy.first_items(inspections_a_day) { season.obey(:book(part)) }
+    _ = season.run_day()
+  }
+
+  season
+}
+
 test "with no orders, the rain takes the whole crop" {
   var season = Season(3, 1)
   reports = season.run_out()

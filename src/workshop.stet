@@ -5,7 +5,7 @@ import random { Rng }
 import server/store
 import ./machine { Machine }
 import ./parts { Part, PartKind, all_parts, are_distinct, usual_minutes }
-import ./weather { Day, Minute, minutes_per_day }
+import ./weather { Day, Minute, minutes_per_day, season_days }
 
 pub type Loudness = faint | steady | loud
 
@@ -178,6 +178,20 @@ pub fn Workshop.renew(edit self, parts: [Part]) {
   }
 
   @symptoms.retain(symptom => not parts.has(symptom.part))
+}
+
+// Gives each of these parts that's worn more life than a season can use up. It makes the same
+// noise, and an inspection still replaces it. package.stet only lets a replay do this.
+pub fn Workshop.outlast_season(edit self, parts: [Part]) {
+  for edit each in @fitted {
+    if not parts.has(each.part) { continue }
+    match edit each.condition {
+      :sound => {}
+      :wearing(_, noise) | :noisy(_, noise) => if noise.life is not none {
+        noise.life = season_days * minutes_per_day + 1
+      }
+    }
+  }
 }
 
 // Wears the parts of the machines that ran in this minute, and returns those that failed. Each is

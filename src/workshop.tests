@@ -77,6 +77,18 @@ test "the mechanic takes the bookings in order, and a worn part takes longer" {
   expect workshop.symptoms.size == 6 and not shows(workshop.symptoms, belt)
 }
 
+test "a part that outlasts the season never fails, and is still found as it was drawn" {
+  var workshop = all_noisy()
+  harmless = Part { machine: :combine(1), kind: :belt }
+  workshop.outlast_season([belt, harmless])
+  for _ in 0..season_days {
+    expect workshop.run(:combine(0), minutes_per_day).all(breakdown => breakdown.part != belt)
+  }
+
+  for part in [belt, harmless] { workshop.book(part) }
+  expect workshop.inspect().map(inspection => inspection.was_worn) == [true, false]
+}
+
 test "only a part that has shown a symptom can be booked" {
   var workshop = with_belt(0, 5)
   expect workshop.book(belt) fails :no_symptom

@@ -1,0 +1,56 @@
+// Plays a season again from its plans, to learn what it would have saved had one thing been
+// different. A replay makes no reports, and is never stored.
+import ./grain { Kg }
+import ./harvest { Harvest }
+import ./parts { Part }
+import ./season { DayPlan, Season, work_day }
+import ./weather { Weather, season_days }
+import ./workshop { Breakdown, Workshop }
+
+// A season as it stands on some evening. A copy goes its own way from there.
+pub type Replay {
+  forecast: List<Weather>,
+  pub readonly days_run: Size,
+  pub readonly harvest: Harvest,
+  pub readonly workshop: Workshop,
+}
+
+pub fn Replay.of(season: Season) -> Replay {
+  Season { forecast, days_run, harvest, workshop, .. } = season
+  Replay { forecast, days_run, harvest, workshop }
+}
+
+// From now on these parts never fail.
+pub fn Replay.spare(edit self, parts: [Part]) { @workshop.outlast_season(parts) }
+
+pub fn Replay.run_day(edit self, plan: DayPlan) -> List<Breakdown> {
+  require @days_run < season_days
+
+  for (machine, route) in plan.routes {
+    @harvest.assign(machine, route) catch _ { panic("a plan's routes were accepted before") }
+  }
+
+  book_all(edit @workshop, plan.inspections)
+  weather = @forecast[@days_run]
+  inspections = @workshop.inspect()
+  (_, breakdowns) = work_day(edit @harvest, edit @workshop, weather, inspections)
+  @workshop.listen(weather.day)
+  @days_run += 1
+  breakdowns
+}
+
+// A booking that a player would be refused this evening is skipped.
+fn book_all(edit workshop: Workshop, parts: [Part]) {
+  for part in parts {
+    workshop.book(part) catch _ {}
+  }
+}
+
+// Runs the days that are left. `plans` has one for each day of the season.
+pub fn Replay.saved_by_rain(take self, plans: [DayPlan]) -> Kg {
+  require plans.size == season_days
+
+  var replay = self
+  while replay.days_run < season_days { _ = replay.run_day(plans[replay.days_run]) }
+  replay.harvest.yard.stored
+}
