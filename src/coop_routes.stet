@@ -1,10 +1,11 @@
-// The routes for starting a co-op, looking at it, joining it and leaving it.
+// The routes for starting a co-op, looking at it, joining it, leaving it and looking back on it.
 import error
 import json { Json }
 import server/http { Created, Reply, Request, Response, SignedIn }
 import server/saved_state { Tx }
 import server/verbs { Verbs }
 import ./coop { Coop, EveningMinutes, ReadableName, Terms }
+import ./debrief_view { DebriefView }
 import ./field { FarmCount }
 import ./state { database }
 import ./views { CoopSummary, CoopView }
@@ -16,6 +17,7 @@ pub fn add_routes(edit router: http.Router<Text>) {
   router.read("GET /coops/:id/invitation", show_invitation)
   router.write("POST /coops/:id/neighbors", join)
   router.write("DELETE /coops/:id/neighbors/me", leave)
+  router.read("GET /coops/:id/debrief", show_debrief)
 }
 
 data NewCoop is Json {
@@ -65,6 +67,12 @@ fn leave(caller: SignedIn<Text>, request: Request, id: Str) -> Response {
     state.leave(tx, id)
     http.empty(204)
   })
+}
+
+// The replays run on another thread, so that they don't hold up other requests.
+fn show_debrief(caller: SignedIn<Text>, request: Request, id: Str) -> DebriefView {
+  coop = database.read(request, state => state.coop(caller, id))
+  request.compute(() => DebriefView.of(coop))
 }
 
 fn member_name(tx: Tx) -> Text { error.found(tx.members.get(tx.user_id)).name }

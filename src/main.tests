@@ -19,13 +19,22 @@ pub fn sign_up(name: Str) -> TestClient {
   as_user(name).with_login(anonymous().post("/join", "name={name}&password={name}+password", :form))
 }
 
+// Starts the server on a folder that an earlier build saved on 2027-01-09, later that same day.
+pub fn with_old_data(files: [(Str, [u8])], scenario: fn()) {
+  scenarios.run(main, autostart: false, settings: ["DATA=."], files: files, () => {
+    move_clock(day * -51)  // from March 1
+    start([])
+    scenario()
+  })
+}
+
 // Returns the path of a new co-op.
 pub fn found_coop(founder: TestClient, farms: Int = 2) -> Text {
   body = json.object().put("name", founder.name).put("farms", farms).put("seed", 1).finish()
   "/coops/{founder.post("/coops", body).text_at("id")}"
 }
 
-fn invite(neighbor: TestClient, coop: Str, newcomer: TestClient) -> Reply {
+pub fn invite(neighbor: TestClient, coop: Str, newcomer: TestClient) -> Reply {
   newcomer.post("{coop}/neighbors", neighbor.get("{coop}/invitation").body)
 }
 
@@ -514,6 +523,16 @@ fn set_up_customer(name: Str) -> Customer {
   noise = first_noise(first, coop)
   for method in ["PUT", "DELETE", "PUT"] { expect first.call(method, noise, "").status() == 200 }
   expect agree(first, coop).status() == 200
+
+  // Only a season that's over has a debrief. The access test can't recognize a leaked one, since it
+  // has no names in it, so src/debrief_view.tests checks who may read it.
+  finished = found_coop(first)
+  for _ in 1..=6 {
+    expect agree(first, finished).status() == 200
+    wait(2s)
+  }
+
+  expect first.get("{finished}/debrief").status() == 200
   Customer {
     people: [first, second],
     leavers: [(founder, founder.new_request("DELETE", "{coop}/neighbors/me", ""))],
@@ -541,9 +560,7 @@ const old_session = "s_b9f8387e59f0eb1b702f1f9422980c10"
 
 test "a co-op that an earlier build saved keeps its name and its report, and plays on"
     with scenarios {
-  scenarios.run(main, autostart: false, settings: ["DATA=."], files: old_data, () => {
-    move_clock(day * -51)  // from March 1, to the co-op's second evening
-    start([])
+  with_old_data(old_data, () => {
     ann = as_user("ann").with_header("authorization", "Bearer {old_session}")
     listed = ann.get("/coops")
     expect listed.int_at("coops.size") == 1 and listed.text_at("coops.0.name") == " "

@@ -79,10 +79,7 @@ pub fn CoopView.of(id: Str, coop: Coop) -> CoopView {
     fields: season.harvest.fields.map(field => FieldView.of(field, season.next_day())),
     machines: machine_views(season.harvest),
     symptoms: season.workshop.symptoms.map(symptom => SymptomView.of(symptom)),
-    inspections: season.workshop.booked.map(part => BookingView {
-      machine: part.machine.label(),
-      part: part.kind.name,
-    }),
+    inspections: season.workshop.booked.map(part => BookingView.of(part)),
     grain: AccountView.of(season.account()),
     breakdown_cost: CostView.of(season.breakdown_cost),
   }
@@ -191,6 +188,10 @@ pub fn SymptomView.of(symptom: Symptom) -> SymptomView {
 }
 
 pub data BookingView { machine: Text, part: Text }
+
+pub fn BookingView.of(part: Part) -> BookingView {
+  BookingView { machine: part.machine.label(), part: part.kind.name }
+}
 
 pub data CostView { working_minutes: Int, tons: Tons, tons_per_hour: Tons? }
 

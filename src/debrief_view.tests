@@ -1,0 +1,186 @@
+// Plays seasons over HTTP, and reads their debriefs as a player would.
+import tasks
+import server/scenarios { Reply, TestClient, anonymous, as_user, day, kill, start, wait }
+import ./main { agree, found_coop, invite, sign_up, with_old_data, with_server }
+
+with scenarios
+
+const hills = `["alder-hill","birch-hill","birch-river"]`
+const homes = `["alder-home","birch-home","alder-river"]`
+
+const usual_lists: [(Str, Str)] = [
+  ("combine-1", hills),
+  ("combine-2", homes),
+  ("cart-1", hills),
+  ("cart-2", homes),
+  ("cart-3", hills),
+]
+
+fn assign(player: TestClient, coop: Str, on: Int, machine: Str, fields: Str) {
+  expect player.put("{coop}/days/{on}/machines/{machine}", "\{\"fields\":{fields}}").status() == 200
+}
+
+fn usual_coop(player: TestClient) -> Text {
+  coop = found_coop(player)
+  for (machine, fields) in usual_lists { assign(player, coop, 1, machine, fields) }
+  coop
+}
+
+// Plays the next few days. A booking is a day and a part, such as "cart-2/hose".
+fn play(player: TestClient, coop: Str, days: Int, bookings: [(Int, Str)] = []) {
+  for _ in 0..days {
+    next = player.get(coop).int_at("day")
+    for (on, part) in bookings {
+      if on == next {
+        expect player.put("{coop}/days/{on}/inspections/{part}", "").status() == 200
+      }
+    }
+
+    expect agree(player, coop).status() == 200
+    wait(2s)
+  }
+}
+
+fn debrief_after(player: TestClient, bookings: [(Int, Str)]) -> Reply {
+  coop = usual_coop(player)
+  play(player, coop, 6, bookings)
+  player.get("{coop}/debrief")
+}
+
+fn refusal(reply: Reply) -> Text { "{reply.status()} {reply.text_at("error")}" }
+
+test "with no inspections, the debrief has what every breakdown had cost by the rain" {
+  with_server(() => {
+    ann = sign_up("ann")
+    coop = usual_coop(ann)
+    play(ann, coop, 6)
+    debrief = ann.get("{coop}/debrief")
+    expect debrief.json_at("saved_tons") == "1526.296"
+    expect debrief.json_at("breakdown_cost")
+      == `{"working_minutes":1090,"tons":113.120,"tons_per_hour":6.226}`
+    expect ann.get(coop).json_at("breakdown_cost.tons") == "134.663"
+  })
+}
+
+test "the debrief shows which inspections paid" {
+  with_server(() => {
+    bookings = [(2, "cart-2/hose"), (3, "combine-2/bearing"), (4, "combine-1/chain")]
+    debrief = debrief_after(sign_up("ann"), bookings)
+    expect debrief.json_at("saved_tons") == "1579.302"
+    expect debrief.json_at("breakdown_cost.tons") == "69.204"
+      and debrief.int_at("breakdown_cost.working_minutes") == 576
+    expect debrief.json_at("plans.2.inspections") == `[{"machine":"combine-2","part":"bearing"}]`
+  })
+}
+
+test "the plans are as they stood when each day ran, even if nobody was ready" {
+  with_server(() => {
+    ann = sign_up("ann")
+    coop = usual_coop(ann)
+    play(ann, coop, 3)
+    for fields in [`["birch-river"]`, homes] { assign(ann, coop, 4, "cart-3", fields) }
+    for method in ["PUT", "DELETE"] {
+      expect ann.call(method, "{coop}/days/4/inspections/combine-1/chain", "").status() == 200
+    }
+
+    wait(day)
+    play(ann, coop, 2)
+    debrief = ann.get("{coop}/debrief")
+    expect debrief.int_at("plans.size") == 6
+    for at in 0..6 {
+      expect debrief.int_at("plans.{at}.day") == at + 1
+      expect debrief.json_at("plans.{at}.inspections") == "[]"
+      expect debrief.int_at("plans.{at}.machines.size") == 5
+      for number, (name, first) in usual_lists {
+        fields = if name == "cart-3" and at >= 3 { homes } else { first }
+        expect debrief.json_at("plans.{at}.machines.{number}")
+          == "\{\"name\":\"{name}\",\"fields\":{fields}}"
+      }
+    }
+
+    expect debrief.json_at("saved_tons") == "1528.481"
+    expect debrief.json_at("breakdown_cost.tons") == "75.919"
+      and debrief.int_at("breakdown_cost.working_minutes") == 1044
+  })
+}
+
+test "a co-op that gave no orders has an empty debrief" {
+  with_server(() => {
+    ann = sign_up("ann")
+    coop = found_coop(ann)
+    play(ann, coop, 6)
+    debrief = ann.get("{coop}/debrief")
+    expect debrief.json_at("saved_tons") == "0.000"
+    expect debrief.json_at("breakdown_cost") == `{"working_minutes":0,"tons":0.000}`
+    for at in 0..6 {
+      expect debrief.json_at("plans.{at}.inspections") == "[]"
+      for number in 0..5 {
+        expect debrief.json_at("plans.{at}.machines.{number}.fields") == "[]"
+      }
+    }
+  })
+}
+
+test "a debrief is only for neighbors, and only after the rain" {
+  with_server(() => {
+    (ann, outsider) = (sign_up("ann"), sign_up("cy"))
+    coop = usual_coop(ann)
+    for evening in 1..=7 {
+      expect refusal(outsider.get("{coop}/debrief")) == "404 not_found"
+      expect anonymous().get("{coop}/debrief").status() == 401
+      if evening == 7 { break }
+      expect refusal(ann.get("{coop}/debrief")) == "409 season_not_over"
+      play(ann, coop, 1)
+    }
+
+    expect invite(ann, coop, outsider).status() == 201
+    expect ann.delete("{coop}/neighbors/me").status() == 204
+    expect refusal(ann.get("{coop}/debrief")) == "404 not_found"
+    expect outsider.get("{coop}/debrief").status() == 200
+  })
+}
+
+test "a debrief is the same for every neighbor, every time, and reading it changes nothing" {
+  with_server(() => {
+    neighbors = [sign_up("ann"), sign_up("bo")]
+    coop = usual_coop(neighbors[0])
+    play(neighbors[0], coop, 6)
+    expect invite(neighbors[0], coop, neighbors[1]).status() == 201
+    paths = [coop] + List.filled_by(6, at => "{coop}/days/{at + 1}/report")
+    before = paths.map(path => neighbors[0].get(path).body)
+
+    debriefs = tasks.map_index(2, at => neighbors[at].get("{coop}/debrief"))
+    expect debriefs[0].status() == 200 and debriefs[1].body == debriefs[0].body
+    kill()
+    start([])
+    expect neighbors[1].get("{coop}/debrief").body == debriefs[0].body
+    expect paths.map(path => neighbors[0].get(path).body) == before
+  })
+}
+
+// The server saved this on 2027-01-09, before it kept plans. Ann gave two co-ops the usual lists,
+// and ran a day in the first. She goes on with the session that's in the data.
+const data_without_plans: [(Str, [u8])] = embed "../test/data_without_plans/"
+const old_session = "s_be14b6f08eb1edf7db08e5f9d50cefba"
+
+test "a co-op from before plans were kept only has a debrief if it had run no day" {
+  with_old_data(data_without_plans, () => {
+    ann = as_user("ann").with_header("authorization", "Bearer {old_session}")
+    listed = ann.get("/coops")
+    expect listed.int_at("coops.0.day") == 2 and listed.int_at("coops.1.day") == 1
+
+    started = "/coops/{listed.text_at("coops.0.id")}"
+    for _ in 2..=6 {
+      expect refusal(ann.get("{started}/debrief")) == "409 season_not_over"
+      play(ann, started, 1)
+    }
+
+    expect refusal(ann.get("{started}/debrief")) == "409 no_debrief"
+    expect ann.get(started).json_at("grain.saved_tons") == "1526.296"
+
+    waiting = "/coops/{listed.text_at("coops.1.id")}"
+    play(ann, waiting, 6)
+    debrief = ann.get("{waiting}/debrief")
+    expect debrief.status() == 200 and debrief.body == debrief_after(ann, []).body
+  })
+}
