@@ -7,5 +7,6 @@ limits src/main.stet
   // `including` lets an operator link a subfolder to another disk, which they name in MORE_DATA.
   may edit ($DATA or data) including $MORE_DATA
   nobody may use saved_state.Tx.skip_proof
-  // A real season's parts keep the lives that they were drawn with.
+  // A real season's parts keep the lives that they were drawn with, and only a debrief tells them.
   only src/replay may use src/workshop.Workshop.outlast_season
+  only src/debrief may use src/workshop.Workshop.life_left

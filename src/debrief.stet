@@ -2,14 +2,31 @@
 import error
 import ./coop { Coop }
 import ./grain { Kg }
-import ./parts { all_parts }
+import ./parts { Part, all_parts }
 import ./replay { Replay }
 import ./report { Cost }
-import ./season { DayPlan, Season }
-import ./weather { season_days }
+import ./season { DayPlan, Season, working_minutes }
+import ./weather { Day, season_days }
+import ./workshop { Breakdown }
 
 // Its costs run to the rain, where a report's only cover its own day.
-pub data Debrief { saved: Kg, plans: List<DayPlan>, breakdown_cost: Cost }
+pub data Debrief { saved: Kg, plans: List<DayPlan>, breakdown_cost: Cost, noises: List<Lesson> }
+
+// What really became of a noise. `life_left` is none if it was harmless.
+pub type Fate =
+  | inspected(day: Day, life_left: Size?)
+  | broke_down(day: Day, cost: Cost)
+  | left(life_left: Size?)
+
+pub fn Fate.was_worn(self) -> Bool {
+  match self {
+    :broke_down(_, _) => true
+    :inspected(_, life_left) | :left(life_left) => life_left is not none
+  }
+}
+
+// What there is to learn from one noise.
+pub data Lesson { part: Part, since: Day, fate: Fate }
 
 pub fn Debrief.of(coop: Coop) -> Debrief {
   season = coop.season
@@ -21,9 +38,64 @@ pub fn Debrief.of(coop: Coop) -> Debrief {
     fail error.conflict("This season began before plans were kept.", code: "no_debrief")
   }
 
-  saved = season.harvest.yard.stored
-  var unbroken = Replay.of(Season(coop.terms.farms, coop.terms.seed))
-  unbroken.spare(all_parts(season.harvest.machines()))
-  kg = unbroken.saved_by_rain(season.plans) - saved
-  Debrief { saved, plans: season.plans, breakdown_cost: Cost { ..season.breakdown_cost, kg } }
+  history = History.of(coop)
+  var noises = List<Lesson>()
+  for day in 1..season_days {
+    for symptom in history.evenings[day].workshop.symptoms {
+      if symptom.since == day { noises.push(history.lesson(symptom.part, day)) }
+    }
+  }
+
+  kg = history.gain_by_sparing(all_parts(season.harvest.machines()), 1)
+  Debrief {
+    saved: season.harvest.yard.stored,
+    plans: season.plans,
+    breakdown_cost: Cost { ..season.breakdown_cost, kg },
+    noises,
+  }
+}
+
+// The season as it was really played. A replay is the same until its one change matters, so it
+// starts from that day's `evenings[day - 1]`.
+data History {
+  plans: List<DayPlan>,
+  evenings: List<Replay>,
+  breakdowns: Map<Part, (Day, Breakdown)>,
+}
+
+fn History.of(coop: Coop) -> History {
+  plans = coop.season.plans
+  var replay = Replay.of(Season(coop.terms.farms, coop.terms.seed))
+  var evenings: List<Replay> = [replay], breakdowns = Map<Part, (Day, Breakdown)>()
+  for at, plan in plans {
+    for breakdown in replay.run_day(plan) { breakdowns[breakdown.part] = (at + 1, breakdown) }
+    evenings.push(replay)
+  }
+
+  // This would take a change to the game's rules since the season began.
+  if replay.harvest != coop.season.harvest { panic("a season's plans replay as it was played") }
+  History { plans, evenings, breakdowns }
+}
+
+// How much more would have been saved if these parts had never failed, from this day on.
+fn History.gain_by_sparing(self, parts: [Part], from: Day) -> Int {
+  var replay = copy @evenings[from - 1]
+  replay.spare(parts)
+  replay.saved_by_rain(@plans) - @evenings[season_days].harvest.yard.stored
+}
+
+fn History.lesson(self, part: Part, since: Day) -> Lesson {
+  Lesson { part, since, fate: @fate_of(part) }
+}
+
+fn History.fate_of(self, part: Part) -> Fate {
+  if @breakdowns.get(part) is some((day, breakdown)) {
+    minutes = working_minutes(breakdown, @evenings[0].forecast[day - 1])
+    return :broke_down(day, Cost { working_minutes: minutes, kg: @gain_by_sparing([part], day) })
+  }
+
+  match @plans.find_where(plan => plan.inspections.has(part)) {
+    some(at) => :inspected(at + 1, @evenings[at].workshop.life_left(part))
+    none => :left(@evenings[season_days].workshop.life_left(part))
+  }
 }

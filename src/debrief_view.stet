@@ -1,21 +1,28 @@
 // A season's debrief, as players are sent it.
 import json { Json }
 import ./coop { Coop }
-import ./debrief { Debrief }
+import ./debrief { Debrief, Lesson }
 import ./field { Field }
 import ./grain { Tons, tons }
+import ./report_view { Finding }
 import ./season { DayPlan }
 import ./views { BookingView, CostView }
 
-pub data DebriefView is Json { saved_tons: Tons, plans: List<PlanView>, breakdown_cost: CostView }
+pub data DebriefView is Json {
+  saved_tons: Tons,
+  plans: List<PlanView>,
+  breakdown_cost: CostView,
+  noises: List<NoiseView>,
+}
 
 pub fn DebriefView.of(coop: Coop) -> DebriefView {
-  Debrief { saved, plans, breakdown_cost } = Debrief.of(coop)
+  Debrief { saved, plans, breakdown_cost, noises } = Debrief.of(coop)
   fields = coop.season.harvest.fields
   DebriefView {
     saved_tons: tons(saved),
     plans: List.filled_by(plans.size, at => PlanView.of(at + 1, plans[at], fields)),
     breakdown_cost: CostView.of(breakdown_cost),
+    noises: noises.map(lesson => NoiseView.of(lesson)),
   }
 }
 
@@ -30,5 +37,39 @@ fn PlanView.of(day: Int, plan: DayPlan, fields: [Field]) -> PlanView {
       fields: route.map(field => fields[field].name),
     }),
     inspections: plan.inspections.map(part => BookingView.of(part)),
+  }
+}
+
+pub type Outcome = inspected | broke_down | left
+
+pub data NoiseView {
+  machine: Text,
+  part: Text,
+  since_day: Int,
+  found: Finding,
+  outcome: Outcome,
+  day: Int? = none,
+  life_left_minutes: Int? = none,
+  cost: CostView? = none,
+}
+
+fn NoiseView.of(lesson: Lesson) -> NoiseView {
+  view = NoiseView {
+    machine: lesson.part.machine.label(),
+    part: lesson.part.kind.name,
+    since_day: lesson.since,
+    found: if lesson.fate.was_worn() { :worn } else { :harmless },
+    outcome: :left,
+  }
+
+  match lesson.fate {
+    :inspected(day, life) => NoiseView { ..view, outcome: :inspected, day, life_left_minutes: life }
+    :broke_down(day, cost) => NoiseView {
+      ..view,
+      outcome: :broke_down,
+      day,
+      cost: CostView.of(cost),
+    }
+    :left(life) => NoiseView { ..view, life_left_minutes: life }
   }
 }

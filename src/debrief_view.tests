@@ -1,4 +1,5 @@
 // Plays seasons over HTTP, and reads their debriefs as a player would.
+import json { Json }
 import tasks
 import server/scenarios { Reply, TestClient, anonymous, as_user, day, kill, start, wait }
 import ./main { agree, found_coop, invite, sign_up, with_old_data, with_server }
@@ -49,6 +50,37 @@ fn debrief_after(player: TestClient, bookings: [(Int, Str)]) -> Reply {
 
 fn refusal(reply: Reply) -> Text { "{reply.status()} {reply.text_at("error")}" }
 
+// These aren't the server's types, so a renamed or misplaced field is noticed.
+data SentNoise is Json {
+  machine: Text,
+  part: Text,
+  since_day: Int,
+  found: Text,
+  outcome: Text,
+  day: Int?,
+  life_left_minutes: Int?,
+  cost: SentCost?,
+}
+
+data SentCost { working_minutes: Int, tons: Tons, tons_per_hour: Tons? }
+
+fn noises_in(debrief: Reply) -> List<SentNoise> {
+  json.decode_strict<List<SentNoise>>(debrief.json_at("noises"))
+}
+
+fn noise_in(debrief: Reply, name: Str) -> SentNoise {
+  noises_in(debrief).first_where(noise => "{noise.machine}/{noise.part}" == name)
+    else panic("the debrief has that noise")
+}
+
+fn SentNoise.story(self) -> Text {
+  var story = "{@machine} {@part} since {@since_day}: {@found}, {@outcome}"
+  if @day is some(on) { story += " on {on}" }
+  if @life_left_minutes is some(minutes) { story += " with {minutes} left" }
+  if @cost is some(cost) { story += ", cost {cost.tons} in {cost.working_minutes}" }
+  story
+}
+
 test "with no inspections, the debrief has what every breakdown had cost by the rain" {
   with_server(() => {
     ann = sign_up("ann")
@@ -59,6 +91,21 @@ test "with no inspections, the debrief has what every breakdown had cost by the 
     expect debrief.json_at("breakdown_cost")
       == `{"working_minutes":1090,"tons":113.120,"tons_per_hour":6.226}`
     expect ann.get(coop).json_at("breakdown_cost.tons") == "134.663"
+
+    expect noises_in(debrief).map(noise => noise.story()) == [
+      "combine-2 bearing since 1: worn, broke_down on 3, cost 72.448 in 171",
+      "combine-2 chain since 1: worn, broke_down on 4, cost 71.050 in 300",
+      "cart-2 hose since 1: harmless, left",
+      "combine-1 bearing since 2: worn, broke_down on 3, cost 7.601 in 26",
+      "combine-1 chain since 2: harmless, left",
+      "combine-1 knife since 2: worn, broke_down on 4, cost 7.556 in 120",
+      "combine-2 knife since 2: worn, broke_down on 5, cost 9.831 in 120",
+      "cart-1 hose since 2: harmless, left",
+      "cart-2 hub since 2: worn, broke_down on 6, cost 50.326 in 353",
+      "cart-3 hub since 4: harmless, left",
+    ]
+    expect debrief.json_at("noises.0.cost.tons_per_hour") == "25.420"
+    expect not debrief.body.contains("null")
   })
 }
 
@@ -70,6 +117,27 @@ test "the debrief shows which inspections paid" {
     expect debrief.json_at("breakdown_cost.tons") == "69.204"
       and debrief.int_at("breakdown_cost.working_minutes") == 576
     expect debrief.json_at("plans.2.inspections") == `[{"machine":"combine-2","part":"bearing"}]`
+
+    paid = noise_in(debrief, "combine-2/bearing")
+    expect paid.story() == "combine-2 bearing since 1: worn, inspected on 3 with 340 left"
+    wasted = noise_in(debrief, "combine-1/chain")
+    expect wasted.story() == "combine-1 chain since 2: harmless, inspected on 4"
+    broken = noise_in(debrief, "combine-1/bearing")
+    expect broken.story().contains("worn, broke_down on 3, cost 6.687 in")
+  })
+}
+
+test "the debrief shows a close call, and a breakdown that was lucky" {
+  with_server(() => {
+    debrief = debrief_after(sign_up("ann"), [(2, "combine-2/bearing"), (4, "combine-2/chain")])
+    expect debrief.json_at("saved_tons") == "1590.153"
+    expect noise_in(debrief, "combine-2/chain").life_left_minutes == 4
+    bearing = noise_in(debrief, "combine-2/bearing")
+    expect bearing.life_left_minutes == 910
+
+    hub = noise_in(debrief, "cart-2/hub")
+    expect hub.story().ends_with("worn, broke_down on 5, cost -0.065 in 0")
+    expect hub.cost?.tons_per_hour is none
   })
 }
 
@@ -110,7 +178,7 @@ test "a co-op that gave no orders has an empty debrief" {
     coop = found_coop(ann)
     play(ann, coop, 6)
     debrief = ann.get("{coop}/debrief")
-    expect debrief.json_at("saved_tons") == "0.000"
+    expect debrief.json_at("saved_tons") == "0.000" and debrief.json_at("noises") == "[]"
     expect debrief.json_at("breakdown_cost") == `{"working_minutes":0,"tons":0.000}`
     for at in 0..6 {
       expect debrief.json_at("plans.{at}.inspections") == "[]"

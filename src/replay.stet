@@ -9,7 +9,7 @@ import ./workshop { Breakdown, Workshop }
 
 // A season as it stands on some evening. A copy goes its own way from there.
 pub type Replay {
-  forecast: List<Weather>,
+  pub readonly forecast: List<Weather>,
   pub readonly days_run: Size,
   pub readonly harvest: Harvest,
   pub readonly workshop: Workshop,

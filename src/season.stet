@@ -233,7 +233,7 @@ fn lost_minutes(breakdowns: [Breakdown], weather: Weather) -> Int {
 }
 
 // Only the dryer would have worked all night.
-fn working_minutes(breakdown: Breakdown, weather: Weather) -> Int {
+pub fn working_minutes(breakdown: Breakdown, weather: Weather) -> Int {
   ends = if breakdown.part.machine is :dryer { minutes_per_day } else { weather.cutting_ends }
   min(breakdown.to, ends) - min(breakdown.from, ends)
 }

@@ -165,6 +165,15 @@ pub fn Workshop.inspect(edit self) -> List<Inspection> {
 
 fn Condition.will_fail(self) -> Bool { self is :noisy(_, noise) and noise.life is not none }
 
+// The further minutes of work that would break a noisy part, or none if its noise is harmless.
+// That's a secret, so package.stet only lets the debrief ask.
+pub fn Workshop.life_left(self, part: Part) -> Size? {
+  claim (result is not none) == @is_failing(part)
+
+  failing = try @fitted.first_where(each => each.part == part and each.condition.will_fail())
+  if failing.condition is :noisy(_, noise) { noise.life } else { none }
+}
+
 pub fn Workshop.renew(edit self, parts: [Part]) {
   claim @symptoms == (old @symptoms).filter(symptom => not parts.has(symptom.part))
   claim @fitted == (old @fitted).map(was => if parts.has(was.part) {
