@@ -26,7 +26,16 @@ pub fn Fate.was_worn(self) -> Bool {
 }
 
 // What there is to learn from one noise.
-pub data Lesson { part: Part, since: Day, fate: Fate }
+pub data Lesson { part: Part, since: Day, fate: Fate, saved_if_left: Kg, choices: List<Choice> }
+
+// What the season would have saved, had a part been inspected on this day and no other.
+pub data Choice { day: Day, saved: Kg }
+
+// Any gain from stopping for a harmless noise is luck.
+pub fn Lesson.best_day(self) -> Day? {
+  best = try @choices.max_by(choice => (choice.saved, choice.day))
+  if @fate.was_worn() and best.saved > @saved_if_left { best.day } else { none }
+}
 
 pub fn Debrief.of(coop: Coop) -> Debrief {
   season = coop.season
@@ -85,7 +94,26 @@ fn History.gain_by_sparing(self, parts: [Part], from: Day) -> Int {
 }
 
 fn History.lesson(self, part: Part, since: Day) -> Lesson {
-  Lesson { part, since, fate: @fate_of(part) }
+  left_alone = @plans.map(plan => DayPlan {
+    ..plan,
+    inspections: plan.inspections.filter(each => each != part),
+  })
+
+  // Each choice is the same as leaving the part until its day comes, so it branches off there.
+  var left = copy @evenings[since], choices = List<Choice>()
+  for at in since..season_days {
+    var plan = copy @plans[at]
+    plan.inspections.push_unique(part)
+    if left.would_inspect(part, plan) {
+      var tried = copy left
+      _ = tried.run_day(plan)
+      choices.push(Choice { day: at + 1, saved: tried.saved_by_rain(left_alone) })
+    }
+
+    _ = left.run_day(left_alone[at])
+  }
+
+  Lesson { part, since, fate: @fate_of(part), saved_if_left: left.harvest.yard.stored, choices }
 }
 
 fn History.fate_of(self, part: Part) -> Fate {

@@ -51,7 +51,12 @@ pub data NoiseView {
   day: Int? = none,
   life_left_minutes: Int? = none,
   cost: CostView? = none,
+  saved_if_left_tons: Tons,
+  choices: List<ChoiceView>,
+  best_day: Int?,
 }
+
+pub data ChoiceView { inspect_on: Int, saved_tons: Tons }
 
 fn NoiseView.of(lesson: Lesson) -> NoiseView {
   view = NoiseView {
@@ -60,6 +65,12 @@ fn NoiseView.of(lesson: Lesson) -> NoiseView {
     since_day: lesson.since,
     found: if lesson.fate.was_worn() { :worn } else { :harmless },
     outcome: :left,
+    saved_if_left_tons: tons(lesson.saved_if_left),
+    choices: lesson.choices.map(each => ChoiceView {
+      inspect_on: each.day,
+      saved_tons: tons(each.saved),
+    }),
+    best_day: lesson.best_day(),
   }
 
   match lesson.fate {

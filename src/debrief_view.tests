@@ -60,8 +60,12 @@ data SentNoise is Json {
   day: Int?,
   life_left_minutes: Int?,
   cost: SentCost?,
+  saved_if_left_tons: Tons,
+  choices: List<SentChoice>,
+  best_day: Int?,
 }
 
+data SentChoice { inspect_on: Int, saved_tons: Tons }
 data SentCost { working_minutes: Int, tons: Tons, tons_per_hour: Tons? }
 
 fn noises_in(debrief: Reply) -> List<SentNoise> {
@@ -79,6 +83,11 @@ fn SentNoise.story(self) -> Text {
   if @life_left_minutes is some(minutes) { story += " with {minutes} left" }
   if @cost is some(cost) { story += ", cost {cost.tons} in {cost.working_minutes}" }
   story
+}
+
+fn SentNoise.advice(self) -> Text {
+  choices = @choices.map(choice => "{choice.inspect_on}: {choice.saved_tons}").join(", ")
+  if @best_day is some(best) { "{choices}, best {best}" } else { choices }
 }
 
 test "with no inspections, the debrief has what every breakdown had cost by the rain" {
@@ -104,6 +113,19 @@ test "with no inspections, the debrief has what every breakdown had cost by the 
       "cart-2 hub since 2: worn, broke_down on 6, cost 50.326 in 353",
       "cart-3 hub since 4: harmless, left",
     ]
+    expect noises_in(debrief).all(noise => noise.saved_if_left_tons.text() == "1526.296")
+    expect noises_in(debrief).map(noise => noise.advice()) == [
+      "2: 1582.694, 3: 1598.744, best 3",
+      "2: 1595.999, 3: 1597.346, 4: 1582.009, best 3",
+      "2: 1526.296, 3: 1526.296, 4: 1526.950, 5: 1526.296, 6: 1526.296",
+      "3: 1533.897, best 3",
+      "3: 1526.296, 4: 1506.489, 5: 1526.296, 6: 1526.296",
+      "3: 1533.852, 4: 1530.789, best 3",
+      "3: 1536.127, 4: 1515.604, 5: 1536.127, best 5",
+      "3: 1526.296, 4: 1524.669, 5: 1526.296, 6: 1526.296",
+      "3: 1576.622, 4: 1558.965, 5: 1576.622, 6: 1576.622, best 6",
+      "5: 1526.296, 6: 1526.296",
+    ]
     expect debrief.json_at("noises.0.cost.tons_per_hour") == "25.420"
     expect not debrief.body.contains("null")
   })
@@ -120,10 +142,17 @@ test "the debrief shows which inspections paid" {
 
     paid = noise_in(debrief, "combine-2/bearing")
     expect paid.story() == "combine-2 bearing since 1: worn, inspected on 3 with 340 left"
+    expect paid.saved_if_left_tons.text() == "1506.489"
+    expect paid.advice() == "2: 1514.487, 3: 1579.302, best 3"
+
     wasted = noise_in(debrief, "combine-1/chain")
     expect wasted.story() == "combine-1 chain since 2: harmless, inspected on 4"
+    expect wasted.saved_if_left_tons.text() == "1598.744"
+    expect wasted.advice().contains("4: 1579.302") and wasted.best_day is none
+
     broken = noise_in(debrief, "combine-1/bearing")
     expect broken.story().contains("worn, broke_down on 3, cost 6.687 in")
+    expect broken.advice() == "3: 1566.403"
   })
 }
 
@@ -133,11 +162,40 @@ test "the debrief shows a close call, and a breakdown that was lucky" {
     expect debrief.json_at("saved_tons") == "1590.153"
     expect noise_in(debrief, "combine-2/chain").life_left_minutes == 4
     bearing = noise_in(debrief, "combine-2/bearing")
-    expect bearing.life_left_minutes == 910
+    expect bearing.life_left_minutes == 910 and bearing.saved_if_left_tons.text() == "1582.009"
+
+    // In the second of these the chain fails on day 3, and its booking is skipped.
+    expect bearing.advice() == "2: 1590.153, 3: 1598.744, best 3"
 
     hub = noise_in(debrief, "cart-2/hub")
     expect hub.story().ends_with("worn, broke_down on 5, cost -0.065 in 0")
     expect hub.cost?.tons_per_hour is none
+  })
+}
+
+test "a real inspection keeps its place in the queue, and a full morning has room for no other" {
+  with_server(() => {
+    queue: [Str] = [
+      "combine-2/bearing",
+      "combine-1/bearing",
+      "combine-2/chain",
+      "combine-1/knife",
+      "combine-2/knife",
+      "combine-1/chain",
+    ]
+
+    debrief = debrief_after(sign_up("ann"), queue.map(part => (3, part)))
+    expect debrief.json_at("saved_tons") == "1516.785"
+    for at, part in queue {
+      booking = "plans.2.inspections.{at}"
+      expect "{debrief.text_at("{booking}.machine")}/{debrief.text_at("{booking}.part")}" == part
+    }
+
+    bearing = noise_in(debrief, "combine-2/bearing")
+    expect bearing.saved_if_left_tons.text() == "1482.293"
+    expect bearing.advice() == "2: 1535.813, 3: 1516.785, 4: 1486.556, best 2"
+    expect noise_in(debrief, "cart-2/hose").choices.map(choice => choice.inspect_on) == [2, 4, 5, 6]
+    expect noise_in(debrief, "cart-2/hub").advice() == "4: 1506.423, 5: 1516.720"
   })
 }
 
@@ -169,6 +227,8 @@ test "the plans are as they stood when each day ran, even if nobody was ready" {
     expect debrief.json_at("saved_tons") == "1528.481"
     expect debrief.json_at("breakdown_cost.tons") == "75.919"
       and debrief.int_at("breakdown_cost.working_minutes") == 1044
+    expect noise_in(debrief, "combine-2/chain").advice()
+      == "2: 1586.328, 3: 1586.314, 4: 1543.134, best 2"
   })
 }
 

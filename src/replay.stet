@@ -39,6 +39,13 @@ pub fn Replay.run_day(edit self, plan: DayPlan) -> List<Breakdown> {
   breakdowns
 }
 
+// Whether the mechanic would get to this part, were the next day run with this plan.
+pub fn Replay.would_inspect(self, part: Part, plan: DayPlan) -> Bool {
+  var workshop = copy @workshop
+  book_all(edit workshop, plan.inspections)
+  workshop.booked.has(part)
+}
+
 // A booking that a player would be refused this evening is skipped.
 fn book_all(edit workshop: Workshop, parts: [Part]) {
   for part in parts {
