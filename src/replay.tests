@@ -29,3 +29,16 @@ test "a spared part never fails, and the others still do" {
 
   expect not failed.is_empty() and not failed.any(part => spared.has(part))
 }
+
+test "a skipped booking isn't one of the mechanic's six" {
+  plans = play_sensibly(Season(6, 3), inspections_a_day: 0).plans
+  var replay = Replay.of(Season(6, 3))
+  for plan in plans[..2] { _ = replay.run_day(plan) }
+  noisy = replay.workshop.symptoms.map(symptom => symptom.part)
+  quiet = all_parts(replay.harvest.machines()).filter(part => not noisy.has(part))
+  expect not replay.would_inspect(noisy[6], DayPlan { routes: [], inspections: noisy[..7] })
+  expect replay.would_inspect(noisy[6], DayPlan {
+    routes: [],
+    inspections: [quiet[0]] + noisy[1..7],
+  })
+}

@@ -1,14 +1,15 @@
 import ./parts { Part }
-import ./workshop { Loudness, Secret, set_secrets }
+import ./workshop { Loudness, Secret, prolong, set_secrets }
 
 // Sends each combine through its share of the fields, driest first, with the carts spread among
 // them.
-fn Season.assign_sensibly(edit self) {
-  fields = copy @harvest.fields
+pub fn sensible_orders(season: Season) -> List<Order> {
+  fields = season.harvest.fields
   driest_first =
     List.filled_by(fields.size, at => Size(at)).sorted_by(at => fields[at].moisture_on(1))
-  combines = @harvest.combines.size
-  for machine in @harvest.machines() {
+  combines = season.harvest.combines.size
+  var orders = List<Order>()
+  for machine in season.harvest.machines() {
     number = match machine {
       :combine(at) | :cart(at) => at % combines
       :dryer => continue
@@ -16,8 +17,16 @@ fn Season.assign_sensibly(edit self) {
 
     var route = List<Size>()
     for at in number..fields.size by combines { route.push(driest_first[at]) }
-    @obey(:assign(machine, route + driest_first.reversed().filter(field => not route.has(field))))
+    orders.push(
+      :assign(machine, route + driest_first.reversed().filter(field => not route.has(field)))
+    )
   }
+
+  orders
+}
+
+fn Season.assign_sensibly(edit self) {
+  for order in sensible_orders(self) { @obey(order) }
 }
 
 fn Season.run_out(edit self) -> List<Report> {
@@ -199,6 +208,10 @@ test "a report is the same whether or not the noises that didn't fail are harmle
 
 pub fn set_season_secrets(edit season: Season, secret: Secret) {
   set_secrets(edit season.workshop, secret)
+}
+
+pub fn prolong_in_season(edit season: Season, parts: [Part]) {
+  prolong(edit season.workshop, parts)
 }
 
 test "a cost doesn't include the time that the morning's inspections took" {

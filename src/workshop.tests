@@ -155,6 +155,15 @@ pub fn set_secrets(edit workshop: Workshop, secret: Secret, kept: [Part] = []) {
   }
 }
 
+// Adds a whole day to the life of each of these parts that's noisy and worn.
+pub fn prolong(edit workshop: Workshop, parts: [Part]) {
+  for edit each in workshop.fitted {
+    if parts.has(each.part) and edit each.condition is :noisy(_, noise) {
+      noise.life = noise.life.map(life => life + minutes_per_day)
+    }
+  }
+}
+
 pub fn lives_left(workshop: Workshop) -> List<Size> {
   workshop.fitted.filter_map(each => if each.condition is :noisy(_, noise) {
     noise.life

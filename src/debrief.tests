@@ -1,0 +1,177 @@
+// Checks debriefs against a slow model, which shares no code with a replay. For each question it
+// plays a whole new season, as another co-op with the same seed would, and reads its reports.
+import random
+import ./coop { Terms }
+import ./field { FarmCount }
+import ./report { Report }
+import ./season { Order, prolong_in_season, sensible_orders }
+import ./workshop { shows }
+
+// What the players did on one evening.
+data Orders { assignments: List<Order>, queue: List<Part> }
+
+// `evenings` has the season before each day, and after the last.
+data Played { evenings: List<Season>, reports: List<Report> }
+
+fn play(terms: Terms, orders: [Orders], never_failing: [Part] = []) -> Played {
+  var season = Season(terms.farms, terms.seed)
+  var played = Played { evenings: [season], reports: [] }
+  for evening in orders {
+    for order in evening.assignments { season.obey(order) }
+    noisy = evening.queue.filter(part => shows(season.workshop.symptoms, part))
+    for part in noisy.first_items(6) { season.obey(:book(part)) }
+    prolong_in_season(edit season, never_failing)
+    played.reports.push(season.run_day())
+    played.evenings.push(season)
+  }
+
+  played
+}
+
+fn Played.saved(self) -> Kg { @reports[5].closing.stored }
+
+// Works the part's machine until it breaks, for longer than any life in the handbook.
+fn minutes_to_break(season: Season, part: Part) -> Size? {
+  var workshop = copy season.workshop
+  for minutes in 1..=3_000 {
+    if workshop.wear([part.machine], 0).any(each => each.part == part) { return minutes }
+  }
+
+  none
+}
+
+fn model_fate(terms: Terms, orders: [Orders], real: Played, part: Part) -> Fate {
+  for at, report in real.reports {
+    if report.inspections.any(each => each.part == part) {
+      return :inspected(at + 1, minutes_to_break(real.evenings[at], part))
+    }
+
+    if report.cost_by_part.get(part) is some(daily) {
+      kg = play(terms, orders, never_failing: [part]).saved() - real.saved()
+      return :broke_down(at + 1, Cost { working_minutes: daily.working_minutes, kg })
+    }
+  }
+
+  :left(minutes_to_break(real.evenings[6], part))
+}
+
+fn model_lesson(terms: Terms, orders: [Orders], real: Played, part: Part, since: Day) -> Lesson {
+  var never_booked = copy orders, choices = List<Choice>()
+  for edit evening in never_booked { evening.queue.retain(each => each != part) }
+  for at in since..6 {
+    var once = copy never_booked
+    once[at].queue = if orders[at].queue.has(part) {
+      orders[at].queue
+    } else {
+      once[at].queue + [part]
+    }
+
+    tried = play(terms, once)
+    has_failed = tried.reports[..at].any(report => report.cost_by_part.has(part))
+    others = tried.reports[at].inspections.count(each => each.part != part)
+    if not has_failed and others < 6 { choices.push(Choice { day: at + 1, saved: tried.saved() }) }
+  }
+
+  saved_if_left = play(terms, never_booked).saved()
+  Lesson { part, since, fate: model_fate(terms, orders, real, part), saved_if_left, choices }
+}
+
+// How players act. Half of the evenings have no bookings, and some fill the mechanic's morning.
+fn draw_orders(season: Season, edit rng: random.Rng) -> Orders {
+  var assignments = if season.days_run == 0 { sensible_orders(season) } else { List<Order>() }
+  for machine in season.harvest.machines() {
+    if machine is :dryer or rng.below(12) > 0 { continue }
+    var route = List.filled_by(season.harvest.fields.size, at => Size(at))
+    rng.shuffle(edit route)
+    assignments.push(:assign(machine, route.first_items(rng.below(route.size + 1))))
+  }
+
+  var noisy = season.workshop.symptoms.map(symptom => symptom.part)
+  rng.shuffle(edit noisy)
+  Orders { assignments, queue: noisy.first_items([0, 0, 0, 1, 3, 6][rng.below(6)]) }
+}
+
+// Returns a co-op after the rain, and what its players did.
+fn finished_coop(farms: FarmCount, seed: u32) -> (Coop, List<Orders>) {
+  var now = Moment.epoch(), rng = random.new(seed), orders = List<Orders>()
+  var coop = Coop(Terms { name: "Valley", farms, seed, evening_minutes: 60 }, "ann", "Ann", now)
+  for day in 1..=6 {
+    evening = draw_orders(coop.season, edit rng)
+    for order in evening.assignments + evening.queue.map(part => Order.book(part)) {
+      coop.change_plan(day, order, now)
+    }
+
+    orders.push(evening)
+    now += 1h
+    _ = coop.run_day(now)
+  }
+
+  (coop, orders)
+}
+
+// Checks the whole debrief, except that just one in every few lessons is modeled, to save time.
+fn check_debrief(farms: FarmCount, seed: u32, one_in: Int) -> Debrief {
+  (coop, orders) = finished_coop(farms, seed)
+  (debrief, real) = (Debrief.of(coop), play(coop.terms, orders))
+  expect debrief.saved == real.saved()
+  expect debrief.plans.map(plan => plan.inspections) == orders.map(evening => evening.queue)
+
+  unbroken = play(coop.terms, orders, never_failing: all_parts(coop.season.harvest.machines()))
+  expect unbroken.reports.all(report => report.breakdowns.is_empty())
+  expect debrief.breakdown_cost == Cost {
+    working_minutes: real.reports.sum(report => report.total_cost.working_minutes),
+    kg: unbroken.saved() - real.saved(),
+  }
+
+  var heard = List<(Part, Day)>()
+  for symptom in real.reports[..5].flat_map(report => report.symptoms) {
+    heard.push_unique((symptom.part, symptom.since))
+  }
+
+  expect debrief.noises.map(lesson => (lesson.part, lesson.since)) == heard
+  for at, lesson in debrief.noises {
+    if (at + seed) % one_in == 0 {
+      expect lesson == model_lesson(coop.terms, orders, real, lesson.part, lesson.since)
+    }
+
+    // What we really chose shows what we really saved.
+    if lesson.fate is :inspected(day, _) {
+      expect lesson.choices.has(Choice { day, saved: debrief.saved })
+    } else {
+      expect lesson.saved_if_left == debrief.saved
+    }
+  }
+
+  debrief
+}
+
+test "a debrief agrees with co-ops that play its seed with other orders" (
+  farms: FarmCount,
+  seed: u32,
+) {
+  set_time_limit(120s)
+  _ = check_debrief(farms, seed, one_in: 8)
+}
+
+test "every lesson of the largest co-op agrees with the model, whatever became of its noise" {
+  set_time_limit(120s)
+  noises = check_debrief(6, 4, one_in: 1).noises
+  expect noises.any(each => each.fate is :inspected(_, some(_)))
+    and noises.any(each => each.fate is :inspected(_, none))
+  expect noises.any(each => each.fate is :left(some(_)))
+    and noises.any(each => each.fate is :left(none))
+  expect noises.any(each => each.fate is :broke_down(_, _))
+  expect noises.any(each => each.part.machine is :dryer)
+}
+
+fn best_of(saved: [Kg], fate: Fate = :left(100)) -> Day? {
+  choices = List.filled_by(saved.size, at => Choice { day: at + 2, saved: saved[at] })
+  part = Part { machine: :dryer, kind: :fan }
+  Lesson { part, since: 1, fate, saved_if_left: 10, choices }.best_day()
+}
+
+test "the best day is the latest that saves most, if that beats leaving a part that's worn" {
+  expect best_of([12, 11, 12, 9]) == 4 and best_of([11]) == 2
+  expect best_of([10, 9]) is none and best_of([]) is none
+  expect best_of([12], each(Fate.left(none), :inspected(2, none))) is none
+}
