@@ -1,10 +1,11 @@
 #!/usr/bin/env python3
 # Six neighbors play the largest co-op through the built server, which is killed halfway. Each
-# report is checked against the rules, using only what a player is sent.
+# report is checked against the rules, using only what a player is sent, and so is the debrief.
 import http.client
 import json
 import os
 import socket
+import statistics
 import subprocess
 import time
 from concurrent.futures import ThreadPoolExecutor
@@ -90,6 +91,47 @@ def check(report, earlier):
         assert spans[-1]["to"] == weather.get("dew_falls", weather.get("rain_starts"))
 
 
+def timed_get(token, path):
+    began = time.monotonic()
+    return call(token, "GET", path), time.monotonic() - began
+
+
+def new_coop(token, seed):
+    coop = call(token, "POST", "/coops", {"name": "Another", "farms": 6, "seed": seed})
+    plan([token], f"/coops/{coop['id']}", coop)
+    return f"/coops/{coop['id']}"
+
+
+def check_debrief(token, debrief, reports):
+    """Has another co-op take one noise's best day, and save what the debrief said it would."""
+    assert debrief["saved_tons"] == reports[-1]["grain"]["saved_tons"]
+    assert parts(debrief["noises"]) == parts(noise for each in reports[:5] for noise in each["symptoms"])
+
+    noise = next(each for each in debrief["noises"] if each["outcome"] == "broke_down" and "best_day" in each)
+    twin = new_coop(token, 3)
+    for real in debrief["plans"]:
+        day, noisy = real["day"], parts(call(token, "GET", twin)["symptoms"])
+        for each in real["inspections"] + ([noise] if day == noise["best_day"] else []):
+            if parts([each]) <= noisy:
+                call(token, "PUT", f"{twin}/days/{day}/inspections/{each['machine']}/{each['part']}")
+        saved = run_day([token], twin, day)["grain"]["saved_tons"]
+    assert {"inspect_on": noise["best_day"], "saved_tons": saved} in noise["choices"]
+
+
+def play_slowest_season(token):
+    """Two good days start many noises. Then the combines stall, so that every choice stays open,
+    and each cart searches a long list in vain. Of the first 60 seeds, this one takes longest."""
+    path = new_coop(token, 34)
+    coop = call(token, "GET", path)
+    fields = [f["name"] for f in sorted(coop["fields"], key=lambda f: f["moisture_percent"])]
+    for day in range(1, 7):
+        for machine in coop["machines"][:-1] if day == 3 else []:
+            route = fields[-1:] if machine["name"].startswith("combine") else fields[:-1]
+            call(token, "PUT", f"{path}/days/3/machines/{machine['name']}", {"fields": route})
+        run_day([token], path, day)
+    return path
+
+
 server = start()
 try:
     tokens = [
@@ -124,6 +166,21 @@ try:
     assert end["grain"]["saved_tons"] > end["grain"]["crop_tons"] * Decimal("0.7"), end["grain"]
     assert end["breakdown_cost"]["tons"] == sum(each["breakdown_cost"]["tons"] for each in reports) > 0
     assert reports == [call(tokens[5], "GET", f"{path}/days/{day}/report") for day in range(1, 7)]
+
+    debrief, seconds = timed_get(tokens[0], f"{path}/debrief")
+    assert seconds < 2, seconds
+    check_debrief(tokens[1], debrief, reports)
+
+    # While the slowest debrief is read eight times at once, another co-op is served as usual.
+    slowest = play_slowest_season(tokens[1])
+    with ThreadPoolExecutor(8) as pool:
+        reads = [pool.submit(call, tokens[1], "GET", f"{slowest}/debrief") for _ in range(8)]
+        waits = []
+        while not all(read.done() for read in reads):
+            waits.append(timed_get(tokens[2], path)[1])
+            time.sleep(0.01)
+    assert all(read.result() == reads[0].result() for read in reads)
+    assert statistics.median(waits) < 0.1, waits
 
     # One member fills their quota with the largest co-ops, and has a day run in each.
     for _ in range(49):
