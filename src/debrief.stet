@@ -33,11 +33,28 @@ pub data Choice { day: Day, saved: Kg }
 
 // Any gain from stopping for a harmless noise is luck.
 pub fn Lesson.best_day(self) -> Day? {
+  claim (result is not none)
+    == (@fate.was_worn() and any choice in @choices { choice.saved > @saved_if_left })
+  claim if result is some(day) {
+    any best in @choices {
+      best.day == day and best.saved > @saved_if_left and every other in @choices {
+        other.saved < best.saved or (other.saved == best.saved and other.day <= day)
+      }
+    }
+  }
+
   best = try @choices.max_by(choice => (choice.saved, choice.day))
   if @fate.was_worn() and best.saved > @saved_if_left { best.day } else { none }
 }
 
 pub fn Debrief.of(coop: Coop) -> Debrief {
+  claim succeeds == (coop.season.days_run == season_days and coop.season.plans.size == season_days)
+  claim if succeeds {
+    result.saved == coop.season.account().stored
+      and result.plans == coop.season.plans
+      and result.breakdown_cost.working_minutes == coop.season.breakdown_cost.working_minutes
+  }
+
   season = coop.season
   if not season.is_over() {
     fail error.conflict("The debrief comes after the rain.", code: "season_not_over")

@@ -24,13 +24,17 @@ pub fn Replay.of(season: Season) -> Replay {
 pub fn Replay.spare(edit self, parts: [Part]) { @workshop.outlast_season(parts) }
 
 pub fn Replay.run_day(edit self, plan: DayPlan) -> List<Breakdown> {
-  require @days_run < season_days
-
   for (machine, route) in plan.routes {
     @harvest.assign(machine, route) catch _ { panic("a plan's routes were accepted before") }
   }
 
   book_all(edit @workshop, plan.inspections)
+  @work()
+}
+
+fn Replay.work(edit self) -> List<Breakdown> {
+  require @days_run < season_days
+
   weather = @forecast[@days_run]
   inspections = @workshop.inspect()
   (_, breakdowns) = work_day(edit @harvest, edit @workshop, weather, inspections)
@@ -60,4 +64,16 @@ pub fn Replay.saved_by_rain(take self, plans: [DayPlan]) -> Kg {
   var replay = self
   while replay.days_run < season_days { _ = replay.run_day(plans[replay.days_run]) }
   replay.harvest.yard.stored
+}
+
+// With the same orders standing, a replay's day leaves every field, machine and part just as a real
+// one does. Nothing calls this.
+pub fn replays_a_real_day(edit season: Season) -> ProofOnly<Bool> {
+  proved require not season.is_over()
+  claim result
+
+  var replay = Replay.of(season)
+  _ = replay.work()
+  _ = season.run_day()
+  proof_only(identical(replay, Replay.of(season)))
 }

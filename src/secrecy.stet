@@ -3,6 +3,7 @@
 // Nothing calls this code.
 import error
 import ./coop { Coop }
+import ./debrief_view { DebriefView }
 import ./plan { PlanChange }
 import ./report { Report }
 import ./report_view { ReportView }
@@ -42,6 +43,17 @@ pub proof fn views_keep_secrets(a: Coop, b: Coop, id: Str, report: Report) {
   claim if ReportView.of(report, a) returns first and ReportView.of(report, b) returns second {
     identical(first, second)
   }
+}
+
+// The debrief tells the secrets, so until the season is over every co-op refuses it alike.
+pub fn debrief_keeps_secrets(a: Coop, b: Coop) -> ProofOnly<Bool> fails nothing {
+  proved require a.season.days_run < season_days and b.season.days_run < season_days
+  claim result
+
+  var first: error.Error? = none, second: error.Error? = none
+  _ = DebriefView.of(a) catch refusal { first = refusal }
+  _ = DebriefView.of(b) catch refusal { second = refusal }
+  proof_only(first is not none and identical(first, second))
 }
 
 // In each of the next three, both co-ops refuse in the same words, or both accept. Either way they
