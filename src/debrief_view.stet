@@ -1,12 +1,12 @@
 // A season's debrief, as players are sent it.
 import json { Json }
 import ./coop { Coop }
-import ./debrief { Debrief, Lesson }
+import ./debrief { Debrief, Fate, Lesson }
 import ./field { Field }
 import ./grain { Tons, tons }
 import ./report_view { Finding }
 import ./season { DayPlan }
-import ./views { BookingView, CostView }
+import ./views { BookingView, CostView, is_named }
 
 pub data DebriefView is Json {
   saved_tons: Tons,
@@ -15,7 +15,16 @@ pub data DebriefView is Json {
   noises: List<NoiseView>,
 }
 
+spec fn DebriefView.shows(self, debrief: Debrief) -> Bool {
+  @saved_tons.units == debrief.saved
+    and @breakdown_cost.shows(debrief.breakdown_cost)
+    and @noises.size == debrief.noises.size
+    and every at, lesson in debrief.noises { @noises[at].shows(lesson) }
+}
+
 pub fn DebriefView.of(coop: Coop) -> DebriefView {
+  claim if succeeds { last Debrief.of returned debrief and result.shows(debrief) }
+
   Debrief { saved, plans, breakdown_cost, noises } = Debrief.of(coop)
   fields = coop.season.harvest.fields
   DebriefView {
@@ -58,7 +67,37 @@ pub data NoiseView {
 
 pub data ChoiceView { inspect_on: Int, saved_tons: Tons }
 
+spec fn NoiseView.shows(self, lesson: Lesson) -> Bool {
+  is_named(lesson.part, @machine, @part)
+    and @since_day == lesson.since
+    and @shows_fate(lesson.fate)
+    and (@found is :worn) == (@outcome is :broke_down or @life_left_minutes is not none)
+    and @saved_if_left_tons.units == lesson.saved_if_left
+    and @best_day == lesson.best_day()
+    and (@found is :worn or @best_day is none)
+    and @choices.size == lesson.choices.size
+    and every at, choice in lesson.choices {
+      @choices[at].inspect_on == choice.day and @choices[at].saved_tons.units == choice.saved
+    }
+}
+
+spec fn NoiseView.shows_fate(self, fate: Fate) -> Bool {
+  match fate {
+    :inspected(day, life) =>
+      @outcome is :inspected and @day == day and @life_left_minutes == life and @cost is none
+    :broke_down(day, cost) => @outcome is :broke_down
+      and @day == day
+      and @life_left_minutes is none
+      and @cost is some(shown)
+      and shown.shows(cost)
+    :left(life) =>
+      @outcome is :left and @day is none and @life_left_minutes == life and @cost is none
+  }
+}
+
 fn NoiseView.of(lesson: Lesson) -> NoiseView {
+  claim result.shows(lesson)
+
   view = NoiseView {
     machine: lesson.part.machine.label(),
     part: lesson.part.kind.name,

@@ -83,6 +83,17 @@ pub fn Season.obey(edit self, order: Order) {
 
 // The plan as it stands.
 pub fn Season.plan(self) -> DayPlan {
+  claim result.inspections == @workshop.booked
+  claim result.routes.size == @harvest.combines.size + @harvest.carts.size
+  claim every at, combine in @harvest.combines {
+    result.routes[at].0 == :combine(at) and result.routes[at].1 == combine.route
+  }
+
+  claim every at, cart in @harvest.carts {
+    (machine, route) = result.routes[@harvest.combines.size + at]
+    machine == :cart(at) and route == cart.route
+  }
+
   Harvest { combines, carts, .. } = @harvest
   routes = List.filled_by(combines.size, at => (Machine.combine(at), copy combines[at].route))
     + List.filled_by(carts.size, at => (Machine.cart(at), copy carts[at].route))
