@@ -1,7 +1,7 @@
 # Notes
 
 ## Open questions about the spec
-None.
+- Should an earlier day's report show a co-op's new name? The ticket on renaming doesn't say, and rule 4 says that a report never changes. So each report keeps the name that the co-op had when its day ran, even one with a typo.
 
 ## Rules that must always hold
 1. A combine stops whenever its tank is full and no cart is beside it.
@@ -16,6 +16,8 @@ None.
 10. A new report only says `no_cart_sent` when no cart had that combine's field on its list, and only says `carts_elsewhere` when one did.
 11. A debrief's `saved_if_left_tons` and each of its choices are exactly what a co-op with our seed and those orders would save. So the choice that we really made shows what we really saved.
 12. Reading a debrief changes nothing, and it's the same for every neighbor, every time.
+13. Only a neighbor can rename our co-op, and only to a name that a new co-op could have.
+14. Renaming never starts or delays a day, and never changes what we harvest.
 
 ## Other rules that a player would notice
 - An evening ends when every neighbor is ready, or when the co-op's own time limit is up, so one absent player can't stall the rest.
@@ -43,6 +45,8 @@ None.
 - In a report, a breakdown's cost is its own day's real difference, even when that's negative, or the co-op catches up later. The costs of single breakdowns needn't add up to the day's, which is from a run with none at all.
 - A cost per hour only counts hours up to the end of cutting, except for the dryer's. If two parts of a machine fail together, the day's total counts their hours once.
 - White space in a co-op's name is Unicode's White_Space. A name of only zero-width characters is accepted, though it shows as blank.
+- A report that was stored before co-ops could be renamed shows the name that its co-op was founded with, even an unreadable one.
+- A bad name gets its 400 before the co-op is looked up, as any malformed body does. So an outsider who sends one gets 400, whether or not the co-op exists.
 - There's no debrief until day 6 has run, and none for a co-op that ran a day before plans were kept.
 - A replay is the whole season again, with the same luck and each day's plan as it stood when that day ran, but for one change. All the parts wear as they then would. A booking whose part has no symptom that evening is skipped, takes no time, and isn't one of the mechanic's six.
 - A debrief's costs run to the rain. They come from replays in which one part, or every part, never fails, though an inspection still replaces a worn one. Their minutes are the real season's.
