@@ -171,9 +171,10 @@ fn Coop.close_if_agreed(edit self, now: Moment) {
 pub fn Coop.run_day(edit self, now: Moment) -> Report {
   require not @is_open(now) and not @season.is_over()
   claim result.opening == (old @season).account() and result.closing == @season.account()
+  claim result.coop_name == @terms.name
 
   report = @season.run_day()
   @revision += 1
   @evening = if @season.is_over() { :over } else { @terms.new_evening(now) }
-  report
+  Report { ..report, coop_name: @terms.name }
 }

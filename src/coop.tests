@@ -31,6 +31,11 @@ test "a newcomer has to agree too, and agreeing twice doesn't stand in for them"
   expect not coop.is_open(start)
 }
 
+test "a day's report keeps the co-op's name" {
+  var coop = anns_coop()
+  expect coop.run_day(start + 1h).coop_name == "Valley"
+}
+
 test "of all characters, just the controls spoil a name, and white space can't be the whole of it" {
   var spoilers = List<Int>(), blanks = List<Int>()
   for code in 0..=0x10ffff {

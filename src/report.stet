@@ -50,4 +50,7 @@ pub data Report {
   cost_by_part: Map<Part, Cost>,  // of each breakdown, had the others still happened
   total_cost: Cost,
   symptoms: List<Symptom>,
+
+  // The co-op's name when the day ran. A report from before co-ops could be renamed has none.
+  coop_name: Text? = none,
 }

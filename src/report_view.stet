@@ -25,8 +25,9 @@ pub data ReportView is Json {
   combines: List<TimelineView>,
 }
 
-// `coop` only supplies names.
+// `coop` only supplies names that never change: its fields', and the one that it was founded with.
 pub fn ReportView.of(report: Report, coop: Coop) -> ReportView {
+  claim if report.coop_name is some(name) { result.coop == name }
   claim result.grain.shows(report.closing)
   claim result.saved_tons.units == report.closing.stored - report.opening.stored
   claim result.spoiled_tons.units
@@ -57,7 +58,7 @@ pub fn ReportView.of(report: Report, coop: Coop) -> ReportView {
   }
 
   ReportView {
-    coop: coop.terms.name,
+    coop: report.coop_name else coop.terms.name,
     weather: WeatherView.of(report.weather),
     cut_tons: tons(report.cut_by_field.sum()),
     saved_tons: tons(report.closing.stored - report.opening.stored),
