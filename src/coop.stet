@@ -9,7 +9,7 @@ import ./report { Report }
 import ./season { Order, Season }
 import ./weather { Day }
 
-// A stored co-op may have any of these names, and a new one's also has to be readable.
+// A stored co-op may have any of these names, and one that's given now also has to be readable.
 pub type CoopName = Text where 1 <= it.char_count() <= 80
 
 pub type ReadableName = CoopName
@@ -24,7 +24,8 @@ fn is_readable(name: Str) -> Bool {
     and not chars.any(char => char is '\u{0}'..='\u{1f}' | '\u{7f}'..='\u{9f}')
 }
 
-// What's fixed when a co-op is founded. Players only see the seed once the season is over.
+// What's fixed when a co-op is founded. Players only see the seed once the season is over. `name`
+// is its first name, which its oldest reports may still show, and `Coop.name` is its present one.
 pub data Terms { name: CoopName, farms: FarmCount, seed: u32, evening_minutes: EveningMinutes }
 
 // `member` is an account's id, `farm` counts from 0, and `agreed_to` is a revision of the plan.
@@ -40,6 +41,7 @@ pub type Coop {
   pub readonly season: Season,
   pub readonly evening: Evening,
   pub readonly revision: Size = 1,  // counts the versions of the plan
+  pub readonly renamed_to: CoopName? = none,
 }
   // An evening only ends early if every neighbor has agreed to the plan, and nobody's agreement
   // carries over to another plan.
@@ -84,6 +86,15 @@ pub fn Coop.new(take terms: Terms, member: Str, member_name: Str, now: Moment) -
 fn Terms.new_evening(self, now: Moment) -> Evening { :open(now + 1m * @evening_minutes) }
 
 fn new_invitation() -> Text { codec.hex(Random.bytes(16)) }
+
+pub fn Coop.name(self) -> Text { @renamed_to else @terms.name }
+
+// A name is no part of the plan, so it may change at any time.
+pub fn Coop.rename(edit self, name: CoopName) {
+  proved require is_readable(name)
+
+  if name != @name() { @renamed_to = name }
+}
 
 pub fn Coop.has_neighbor(self, member: Str) -> Bool {
   claim result == any neighbor in @neighbors { neighbor.member == member }
@@ -171,10 +182,10 @@ fn Coop.close_if_agreed(edit self, now: Moment) {
 pub fn Coop.run_day(edit self, now: Moment) -> Report {
   require not @is_open(now) and not @season.is_over()
   claim result.opening == (old @season).account() and result.closing == @season.account()
-  claim result.coop_name == @terms.name
+  claim result.coop_name == @name()
 
   report = @season.run_day()
   @revision += 1
   @evening = if @season.is_over() { :over } else { @terms.new_evening(now) }
-  Report { ..report, coop_name: @terms.name }
+  Report { ..report, coop_name: @name() }
 }

@@ -1,4 +1,5 @@
-// The routes for starting a co-op, looking at it, joining it, leaving it and looking back on it.
+// The routes for starting a co-op, looking at it, renaming it, joining it, leaving it and looking
+// back on it.
 import error
 import json { Json }
 import server/http { Created, Reply, Request, Response, SignedIn }
@@ -14,6 +15,7 @@ pub fn add_routes(edit router: http.Router<Text>) {
   router.write("POST /coops", create)
   router.read("GET /coops", list)
   router.read("GET /coops/:id", show)
+  router.write("PUT /coops/:id/name", rename)
   router.read("GET /coops/:id/invitation", show_invitation)
   router.write("POST /coops/:id/neighbors", join)
   router.write("DELETE /coops/:id/neighbors/me", leave)
@@ -47,6 +49,15 @@ fn list(caller: SignedIn<Text>, request: Request) -> CoopList {
 
 fn show(caller: SignedIn<Text>, request: Request, id: Str) -> CoopView {
   database.read(request, state => CoopView.of(id, state.coop(caller, id)))
+}
+
+data NewName is Json { name: ReadableName }
+
+fn rename(caller: SignedIn<Text>, request: Request, id: Str, sent: NewName) -> Response {
+  database.write(request, caller, (state, tx) => {
+    renamed = state.change_coop(tx, id, coop => coop.rename(sent.name))
+    http.json_of(200, CoopView.of(id, renamed))
+  })
 }
 
 data Invitation is Json { invitation: Text }

@@ -45,7 +45,7 @@ pub fn agree(neighbor: TestClient, coop: Str) -> Reply {
   neighbor.put("{coop}/days/{seen.int_at("day")}/ready", body)
 }
 
-fn day_soon(neighbor: TestClient, coop: Str) -> Int {
+pub fn day_soon(neighbor: TestClient, coop: Str) -> Int {
   wait(2s)
   neighbor.get(coop).int_at("day")
 }
@@ -69,11 +69,11 @@ test "a co-op needs a name, and two to six farms" with scenarios {
   })
 }
 
-fn found_named(founder: TestClient, name: Str) -> Reply {
+pub fn found_named(founder: TestClient, name: Str) -> Reply {
   founder.post("/coops", json.object().put("name", name).finish())
 }
 
-fn is_name_refusal(reply: Reply) -> Bool {
+pub fn is_name_refusal(reply: Reply) -> Bool {
   reply.status() == 400
     and reply.text_at("error") == "bad_request"
     and reply.text_at("field") == "name"

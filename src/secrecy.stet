@@ -14,6 +14,7 @@ import ./weather { Day, season_days }
 // These two list what players may know, so a field that's added later is a secret until it's here.
 spec fn coops_look_alike(a: Coop, b: Coop) -> Bool {
   a.terms.name == b.terms.name
+    and a.renamed_to == b.renamed_to
     and a.terms.farms == b.terms.farms
     and a.terms.evening_minutes == b.terms.evening_minutes
     and (a.terms.seed == b.terms.seed or a.season.days_run < season_days)

@@ -18,7 +18,7 @@ pub fn CoopSummary.of(id: Str, coop: Coop) -> CoopSummary {
   claim result.saved_tons.units == coop.season.harvest.yard.stored
 
   saved_tons = tons(coop.season.account().stored)
-  CoopSummary { id, name: coop.terms.name, day: coop.season.next_day(), saved_tons }
+  CoopSummary { id, name: coop.name(), day: coop.season.next_day(), saved_tons }
 }
 
 pub data CoopView is Json {
@@ -65,7 +65,7 @@ pub fn CoopView.of(id: Str, coop: Coop) -> CoopView {
   season = coop.season
   CoopView {
     id,
-    name: coop.terms.name,
+    name: coop.name(),
     day: season.next_day(),
     runs_at: coop.runs_at(),
     revision: coop.revision,
