@@ -31,6 +31,13 @@ test "a newcomer has to agree too, and agreeing twice doesn't stand in for them"
   expect not coop.is_open(start)
 }
 
+test "a plan that has closed stays closed through a rename" {
+  var coop = anns_coop()
+  coop.agree("ann", 1, 1, start + 30m)
+  coop.rename("Ridge")
+  expect coop.name() == "Ridge" and coop.evening == :agreed(start + 30m)
+}
+
 test "a day's report keeps the co-op's name" {
   var coop = anns_coop()
   expect coop.run_day(start + 1h).coop_name == "Valley"

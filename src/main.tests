@@ -344,7 +344,7 @@ test "the report shows a combine stopped for want of a cart, and outlasts a powe
 }
 
 // Sends every combine and cart to the two home fields.
-fn send_everything(neighbor: TestClient, coop: Str) {
+pub fn send_everything(neighbor: TestClient, coop: Str) {
   for name in ["combine-1", "combine-2", "cart-1", "cart-2", "cart-3"] {
     fields = `{"fields":["alder-home","birch-home"]}`
     expect neighbor.put("{coop}/days/1/machines/{name}", fields).status() == 200
@@ -553,10 +553,10 @@ test "no sequence of requests breaks a rule" (seed: request_search.Seed) with sc
 // The server saved this on 2027-01-09, before it had `carts_elsewhere` and while it took any name.
 // Ann's co-op is named " ", and has played a day on seed 1, with combine-1 in alder-home, combine-2
 // in birch-home and both of those on each cart's list.
-const old_data: [(Str, [u8])] = embed "../test/old_data/"
+pub const old_data: [(Str, [u8])] = embed "../test/old_data/"
 
 // A scene can't check a real password's hash, so Ann goes on with the session that's in that data.
-const old_session = "s_b9f8387e59f0eb1b702f1f9422980c10"
+pub const old_session = "s_b9f8387e59f0eb1b702f1f9422980c10"
 
 test "a co-op that an earlier build saved keeps its name and its report, and plays on"
     with scenarios {

@@ -1,7 +1,11 @@
 // Renames co-ops over HTTP.
 import json
-import server/scenarios { Reply, TestClient, anonymous, kill, start }
-import ./main { agree, day_soon, found_named, invite, is_name_refusal, sign_up, with_server }
+import tasks
+import server/scenarios { Reply, TestClient, anonymous, as_user, kill, start, wait }
+import ./main {
+  agree, day_soon, found_coop, found_named, invite, is_name_refusal, old_data, old_session,
+  send_everything, sign_up, with_old_data, with_server,
+}
 
 with scenarios
 
@@ -105,5 +109,78 @@ test "only a neighbor may rename a co-op, and its invitation still works" {
     expect bob.delete("{coop}/neighbors/me").status() == 204
     expect send_name(bob, coop, "Mine").status() == 404
     expect cy.get(coop).text_at("name") == "Valley"
+  })
+}
+
+test "a co-op that's renamed every evening harvests as its twin does, and its reports never change" {
+  with_server(() => {
+    ann = sign_up("ann")
+    (coop, twin) = (found_coop(ann), found_coop(ann))
+    for path in [coop, twin] { send_everything(ann, path) }
+    for day in 1..=6 {
+      expect send_name(ann, coop, "Team {day}").status() == 200
+      for path in [coop, twin] { expect agree(ann, path).status() == 200 }
+      wait(2s)
+    }
+
+    expect send_name(ann, coop, "After the rain").text_at("name") == "After the rain"
+    kill()
+    start([])
+    for day in 1..=6 {
+      unrenamed = ann.get("{twin}/days/{day}/report").body
+      expect ann.get("{coop}/days/{day}/report").body
+        == unrenamed.replace(`"ann"`, "\"Team {day}\"")
+    }
+
+    debrief = ann.get("{coop}/debrief")
+    expect debrief.status() == 200 and debrief.body == ann.get("{twin}/debrief").body
+    expect not ann.get(coop).contains("runs_at")
+  })
+}
+
+test "a co-op that was stored with an unreadable name can be renamed, and its old report keeps it" {
+  with_old_data(old_data, () => {
+    ann = as_user("ann").with_header("authorization", "Bearer {old_session}")
+    coop = "/coops/{ann.get("/coops").text_at("coops.0.id")}"
+    first = ann.get("{coop}/days/1/report")
+    expect first.text_at("coop") == " " and is_name_refusal(send_name(ann, coop, " "))
+    for name in ["Vally", "Valley"] { expect send_name(ann, coop, name).text_at("name") == name }
+    expect is_name_refusal(send_name(ann, coop, " "))
+    expect agree(ann, coop).status() == 200 and day_soon(ann, coop) == 3
+
+    kill()
+    start([])
+    expect ann.get("/coops").text_at("coops.0.name") == "Valley"
+    expect ann.get("{coop}/days/1/report").body == first.body
+    expect ann.get("{coop}/days/2/report").text_at("coop") == "Valley"
+  })
+}
+
+test "an evening ends on time, however late in it the co-op is renamed" {
+  with_server(() => {
+    ann = sign_up("ann")
+    coop = "/coops/{ann.post("/coops", `{"name":"V","evening_minutes":10}`).text_at("id")}"
+    wait(9m + 50s)
+    expect send_name(ann, coop, "Valley").status() == 200 and day_soon(ann, coop) == 1
+    wait(8s)
+    expect day_soon(ann, coop) == 2
+  })
+}
+
+test "two renames that race the last agreement both succeed, and the day runs once" {
+  with_server(() => {
+    (ann, bob, coop) = set_up_vally()
+    expect agree(ann, coop).status() == 200
+    calls = [
+      bob.new_request("PUT", "{coop}/days/1/ready", `{"revision":1}`),
+      ann.new_request("PUT", "{coop}/name", `{"name":"Hill"}`),
+      bob.new_request("PUT", "{coop}/name", `{"name":"Dale"}`),
+    ]
+
+    replies = simulate(only: [], () => tasks.map_index(3, at => calls[at].send()))
+    expect replies.all(reply => reply.status() == 200) and day_soon(ann, coop) == 2
+    expect replies[1].text_at("name") == "Hill" and replies[2].text_at("name") == "Dale"
+    expect ann.get(coop).text_at("name") is "Hill" | "Dale"
+    expect ann.get("{coop}/days/1/report").text_at("coop") is "Vally" | "Hill" | "Dale"
   })
 }

@@ -151,6 +151,12 @@ try:
             call(tokens[1], "PUT", f"{path}/days/{day}/inspections/{noise['machine']}/{noise['part']}")
 
         if day == 4:
+            # All six rename it at once. The earlier reports are read again below, and mustn't change.
+            names = ["🚜" * 79 + str(at) for at in range(6)]
+            with ThreadPoolExecutor(6) as pool:
+                replies = pool.map(lambda token, name: call(token, "PUT", f"{path}/name", {"name": name}), tokens, names)
+                assert [reply["name"] for reply in replies] == names
+
             before = call(tokens[0], "GET", path)
             server.kill()
             server.wait()
@@ -162,6 +168,7 @@ try:
         reports.append(report)
 
     end = call(tokens[0], "GET", path)
+    assert end["name"] in names and [each["coop"] for each in reports] == ["🌾" * 80] * 3 + [end["name"]] * 3
     assert end["seed"] == 3 and end["grain"] == reports[-1]["grain"]
     assert end["grain"]["saved_tons"] > end["grain"]["crop_tons"] * Decimal("0.7"), end["grain"]
     assert end["breakdown_cost"]["tons"] == sum(each["breakdown_cost"]["tons"] for each in reports) > 0
