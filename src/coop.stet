@@ -65,11 +65,15 @@ pub type Coop {
   claim every method except [agree] {
     every neighbor in @neighbors { neighbor.agreed_to is none or (old @neighbors).has(neighbor) }
   }
+  // The name only changes by renaming, and the first name is never lost.
+  claim every method except [rename] { @renamed_to == old @renamed_to }
+  claim every method { @terms == old @terms }
 
 pub Coop is Equal, store.Row
 
 pub fn Coop.new(take terms: Terms, member: Str, member_name: Str, now: Moment) -> Coop {
   proved require is_readable(terms.name)
+  claim result.name() == terms.name
   claim every neighbor in result.neighbors { neighbor.agreed_to is none }
 
   season = Season(terms.farms, terms.seed)
@@ -92,6 +96,9 @@ pub fn Coop.name(self) -> Text { @renamed_to else @terms.name }
 // A name is no part of the plan, so it may change at any time.
 pub fn Coop.rename(edit self, name: CoopName) {
   proved require is_readable(name)
+  claim @name() == name
+  claim identical(self, Coop { ..old self, renamed_to: @renamed_to })
+  claim if name == (old self).name() { identical(self, old self) }
 
   if name != @name() { @renamed_to = name }
 }

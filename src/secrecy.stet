@@ -2,7 +2,7 @@
 // worn, whether a noise is harmless, how long a part has left, and the seed that decides them all.
 // Nothing calls this code.
 import error
-import ./coop { Coop }
+import ./coop { Coop, ReadableName }
 import ./debrief_view { DebriefView }
 import ./plan { PlanChange }
 import ./report { Report }
@@ -57,7 +57,7 @@ pub fn debrief_keeps_secrets(a: Coop, b: Coop) -> ProofOnly<Bool> fails nothing 
   proof_only(first is not none and identical(first, second))
 }
 
-// In each of the next three, both co-ops refuse in the same words, or both accept. Either way they
+// In each of the next four, both co-ops refuse in the same words, or both accept. Either way they
 // still look alike, so no run of requests can tell them apart.
 pub fn orders_keep_secrets(
   edit a: Coop,
@@ -103,4 +103,12 @@ pub fn joining_keeps_secrets(edit a: Coop, edit b: Coop, member: Str, name: Str)
   a.join(member, name) catch refusal { first = refusal }
   b.join(member, name) catch refusal { second = refusal }
   proof_only(identical(first, second))
+}
+
+pub fn renaming_keeps_secrets(edit a: Coop, edit b: Coop, name: ReadableName) fails nothing {
+  proved require coops_look_alike(a, b)
+  claim coops_look_alike(a, b)
+
+  a.rename(name)
+  b.rename(name)
 }

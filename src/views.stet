@@ -15,6 +15,7 @@ import ./workshop { Loudness, Symptom }
 pub data CoopSummary is Json { id: Text, name: Text, day: Int?, saved_tons: Tons }
 
 pub fn CoopSummary.of(id: Str, coop: Coop) -> CoopSummary {
+  claim result.name == coop.name()
   claim result.saved_tons.units == coop.season.harvest.yard.stored
 
   saved_tons = tons(coop.season.account().stored)
@@ -39,6 +40,8 @@ pub data CoopView is Json {
 }
 
 pub fn CoopView.of(id: Str, coop: Coop) -> CoopView {
+  claim result.name == coop.name()
+
   // The seed would let a player try the season out ahead of time.
   claim if result.seed is not none { coop.season.is_over() }
   claim result.breakdown_cost.shows(coop.season.breakdown_cost)
