@@ -1,5 +1,37 @@
 # Reviews
 
+## 2027-01-09, at 2e54ec3: one small bug
+
+### Bug: a cart sets off for its second field on the morning that a combine is sent to its first
+**Input.** Found two co-ops with 2 farms and seed 115, and inspect nothing. For day 1, give combine-1, cart-1 and cart-2 [alder-river], and combine-2 and cart-3 [birch-home]. For day 2, give combine-2 [birch-river]. Give cart-3 [birch-river] in one co-op, and [birch-river, alder-river] in the other.
+
+**The right answer.** Combine-2 has the same day 2 in both. README.md says that carts "serve the first field on their list where a working combine can use them", and tells players to put a field first to get it a cart. Combine-2 heads for birch-river from 08:00, works there all day and never breaks down, so cart-3's second field shouldn't matter. A combine that's still on its way does count: given these lists for day 1 instead, combine-2 had the same timeline either way on each of 60 seeds.
+
+**What it did.** With the longer list, cart-3 doesn't come until 09:17, which is after a round trip to alder-river. The report blames `carts_busy`.
+
+| Cart-3's list | Combine-2's first wait | Its minutes of cutting | Day 2's `saved_tons` |
+|-|-|-|-|
+| [birch-river] | 09:24 to 09:57 | 390 | 320.669 |
+| [birch-river, alder-river] | 08:50 to 09:17 | 363 | 312.643 |
+
+Seed 103 does the same, though its dew keeps both combines from cutting until 08:30. A late dew hides the wait, but ordinary play meets the stray trip: by the model below, there was one in 218 of 300 seasons whose paired lists were redrawn each evening.
+
+### What was tried, on the built server unless it says otherwise
+- **Costs, hold-ups and lives.** 900 seasons of every size were rerun a minute at a time by a throwaway model, from their JSON. It agreed on every timeline and its totals, the debriefs' `plans`, 3,266 breakdowns' costs in reports, and 7,160 worn parts' lives, carts' and the dryer's included. It was written from the code, so it shares the code's reading of the rules.
+- **A full disk,** both simulated and as a limit on file size. Changes get 507, reads work, and a day that's due waits and then runs once. `/healthz` still says ok meanwhile.
+- **The clock,** only in a simulation: set back an hour, again across a kill, and two days forward and back. Each day ran once, and agreeing still ended the evening.
+- **Upgrades.** One folder went through four earlier builds and this one, gaining 30 co-ops and some days under each. Views and reports read the same after each upgrade. 86 debriefs matched a fresh co-op's, and the other 64 were rightly `no_debrief`. Each earlier build then refused the folder, and left it usable.
+- **A crowd.** 2,000 six-farm co-ops fell due together after an outage, and played on through a kill. With one seed and plan, their reports of days 1 to 3 were all alike. Another player's writes took at most 0.03 s.
+- **Accounts and requests.** Odd members' names, a deleted member's name taken again, a logout, misspelled and repeated JSON fields, and a join's idempotency key replayed after leaving, by another member and on another co-op.
+
+Still not tried: reply times as a leak.
+
+### For the owner to decide
+These follow the written rules, but could teach the wrong lesson. The six questions in the review below are still open. Both examples use 2 farms, all six fields for every combine and cart in the order shown, and no inspections.
+
+1. **Should a debrief charge one breakdown for the timing of the others?** On seed 225, combine-2's knife stops it for two hours on day 4. The debrief says 160.754 t, or 80 t an hour, though a combine only cuts 18. Most of that is because its bearing would otherwise have failed late on day 5, and not on the morning of day 6. With paired lists, 9% of debriefs' breakdowns cost over 18 t an hour, and one cost 433. README.md says that other parts wear as they then would, but a trainer can't see when that has swamped the figure.
+2. **Should a worn part that lasted the season have a `best_day`?** On seed 48, combine-2's knife is `left`, with 225 minutes to spare. The debrief still says to inspect it on day 4, for a gain of 119 t. That's the same luck for which a harmless noise is given no best day. It happened to 74 of 307 such parts, on seeds 0 to 299.
+
 ## 2027-01-09, at 3f71e2f: no bug found
 
 ### What was tried, on the built server
