@@ -164,6 +164,31 @@ test "every lesson of the largest co-op agrees with the model, whatever became o
   expect noises.any(each => each.part.machine is :dryer)
 }
 
+// Adds up the tons in the debriefs of some seasons of each size, and in their reports' costs.
+fn tons_in_seasons() -> List<Int> {
+  var saved = 0, daily_costs = 0, costs = 0, replays = 0
+  for seed in 0..15 {
+    (coop, _) = finished_coop(2 + seed % 5, u32(seed))
+    debrief = Debrief.of(coop)
+    saved += debrief.saved
+    daily_costs += coop.season.breakdown_cost.kg
+    costs += debrief.breakdown_cost.kg
+    for lesson in debrief.noises {
+      if lesson.fate is :broke_down(_, cost) { costs += cost.kg }
+      replays += lesson.saved_if_left + lesson.choices.sum(choice => choice.saved)
+    }
+  }
+
+  [saved, daily_costs, costs, replays]
+}
+
+// Stored seasons are replayed, so a change to the rules that fails this would change their debriefs
+// or take them away. Give it to new co-ops alone.
+test "a season's tons are what they were in the build that founded it" {
+  set_time_limit(120s)
+  expect tons_in_seasons() == [31_923_753, 2_446_233, 3_831_185, 1_909_763_991]
+}
+
 fn best_of(saved: [Kg], fate: Fate = :left(100)) -> Day? {
   choices = List.filled_by(saved.size, at => Choice { day: at + 2, saved: saved[at] })
   part = Part { machine: :dryer, kind: :fan }

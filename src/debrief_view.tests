@@ -17,7 +17,7 @@ const usual_lists: [(Str, Str)] = [
   ("cart-3", hills),
 ]
 
-fn assign(player: TestClient, coop: Str, on: Int, machine: Str, fields: Str) {
+pub fn assign(player: TestClient, coop: Str, on: Int, machine: Str, fields: Str) {
   expect player.put("{coop}/days/{on}/machines/{machine}", "\{\"fields\":{fields}}").status() == 200
 }
 
@@ -28,7 +28,7 @@ fn usual_coop(player: TestClient) -> Text {
 }
 
 // Plays the next few days. A booking is a day and a part, such as "cart-2/hose".
-fn play(player: TestClient, coop: Str, days: Int, bookings: [(Int, Str)] = []) {
+pub fn play(player: TestClient, coop: Str, days: Int, bookings: [(Int, Str)] = []) {
   for _ in 0..days {
     next = player.get(coop).int_at("day")
     for (on, part) in bookings {

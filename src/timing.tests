@@ -1,0 +1,60 @@
+// When carts start to count a combine at its next field, as players see it over HTTP.
+import server/scenarios { TestClient, as_user, kill, start }
+import ./debrief_view { assign, play }
+import ./main { with_old_data }
+
+with scenarios
+
+const river_then_other = `["birch-river","alder-river"]`
+
+// Plays the rest of a season in which combine-2 and cart-3 move to birch-river for day 2.
+fn play_the_move(player: TestClient, coop: Str, cart_fields: Str = river_then_other) {
+  for on in player.get(coop).int_at("day")..=6 {
+    if on == 1 {
+      for machine in ["combine-1", "cart-1", "cart-2"] {
+        assign(player, coop, 1, machine, `["alder-river"]`)
+      }
+
+      for machine in ["combine-2", "cart-3"] { assign(player, coop, 1, machine, `["birch-home"]`) }
+    } else if on == 2 {
+      assign(player, coop, 2, "combine-2", `["birch-river"]`)
+      assign(player, coop, 2, "cart-3", cart_fields)
+    }
+
+    play(player, coop, 1)
+  }
+}
+
+fn saved_each_day(player: TestClient, coop: Str) -> List<Text> {
+  List.filled_by(6, at => player.get("{coop}/days/{at + 1}/report").json_at("saved_tons"))
+}
+
+// The server saved this on 2027-01-09, while carts counted a combine a minute after it set off. Ann
+// founded three co-ops on seed 115, and played the move for no day, one day and all six. She goes
+// on with the session that's in the data.
+const data_with_old_timing: [(Str, [u8])] = embed "../test/data_with_old_timing/"
+const old_session = "s_d87af24fffd55ab1b21da70b439d02bf"
+
+test "an older co-op keeps its timing, its tons and its debrief, however far it had got" {
+  with_old_data(data_with_old_timing, () => {
+    ann = as_user("ann").with_header("authorization", "Bearer {old_session}")
+    listed = ann.get("/coops")
+    expect listed.int_at("coops.0.day") == 1 and listed.int_at("coops.1.day") == 2
+    coops = List.filled_by(3, at => "/coops/{listed.text_at("coops.{at}.id")}")
+    debrief = ann.get("{coops[2]}/debrief")
+    expect debrief.status() == 200 and debrief.json_at("saved_tons") == "759.228"
+    expect debrief.json_at("breakdown_cost.tons") == "0.147"
+
+    for coop in coops[..2] { play_the_move(ann, coop) }
+    for _ in 0..2 {
+      for coop in coops {
+        expect saved_each_day(ann, coop)
+          == ["265.753", "312.643", "90.933", "89.899", "0.000", "0.000"]
+        expect ann.get("{coop}/debrief").body == debrief.body
+      }
+
+      kill()
+      start([])
+    }
+  })
+}

@@ -1,0 +1,2 @@
+
+3456351263 37291 35 2 5708
