@@ -29,8 +29,8 @@ pub fn with_old_data(files: [(Str, [u8])], scenario: fn()) {
 }
 
 // Returns the path of a new co-op.
-pub fn found_coop(founder: TestClient, farms: Int = 2) -> Text {
-  body = json.object().put("name", founder.name).put("farms", farms).put("seed", 1).finish()
+pub fn found_coop(founder: TestClient, farms: Int = 2, seed: Int = 1) -> Text {
+  body = json.object().put("name", founder.name).put("farms", farms).put("seed", seed).finish()
   "/coops/{founder.post("/coops", body).text_at("id")}"
 }
 

@@ -345,7 +345,7 @@ fn play_day(player: TestClient, coop: Str) -> Reply {
   player.get("{coop}/days/{day}/report")
 }
 
-fn timeline_of(report: Reply, combine: Str) -> List<Text> {
+pub fn timeline_of(report: Reply, combine: Str) -> List<Text> {
   sent = json.decode<SentReport>(report.body).combines.first_where(each => each.name == combine)
     else panic("a report has every combine")
   sent.timeline.map(span => "{span.activity} until {span.to}")

@@ -1,7 +1,8 @@
 // When carts start to count a combine at its next field, as players see it over HTTP.
 import server/scenarios { TestClient, as_user, kill, start }
 import ./debrief_view { assign, play }
-import ./main { with_old_data }
+import ./main { found_coop, sign_up, with_old_data, with_server }
+import ./player { timeline_of }
 
 with scenarios
 
@@ -27,6 +28,36 @@ fn play_the_move(player: TestClient, coop: Str, cart_fields: Str = river_then_ot
 
 fn saved_each_day(player: TestClient, coop: Str) -> List<Text> {
   List.filled_by(6, at => player.get("{coop}/days/{at + 1}/report").json_at("saved_tons"))
+}
+
+test "on the morning that a combine moves, a cart's second field makes no difference" {
+  with_server(() => {
+    ann = sign_up("ann")
+    (coop, twin) = (found_coop(ann, seed: 115), found_coop(ann, seed: 115))
+    play_the_move(ann, coop)
+    play_the_move(ann, twin, cart_fields: `["birch-river"]`)
+    expect saved_each_day(ann, coop)[..2] == ["265.753", "320.669"]
+
+    report = ann.get("{coop}/days/2/report")
+    expect timeline_of(report, "combine-2")[..3]
+      == ["moving until 08:30", "cutting until 09:24", "carts_busy until 09:57"]
+    expect report.int_at("combines.1.minutes.cutting") == 390
+    expect report.body == ann.get("{twin}/days/2/report").body
+    expect ann.get("{coop}/debrief").json_at("saved_tons") == "759.219"
+  })
+}
+
+test "a cart follows its combine's move even while the dew keeps the other from cutting" {
+  with_server(() => {
+    ann = sign_up("ann")
+    coop = found_coop(ann, seed: 103)
+    play_the_move(ann, coop)
+    report = ann.get("{coop}/days/2/report")
+    expect report.json_at("saved_tons") == "145.484"
+    expect timeline_of(report, "combine-2")[1..3]
+      == ["cutting until 09:24", "carts_busy until 10:03"]
+    expect report.int_at("combines.1.minutes.cutting") == 326
+  })
 }
 
 // The server saved this on 2027-01-09, while carts counted a combine a minute after it set off. Ann
@@ -56,5 +87,10 @@ test "an older co-op keeps its timing, its tons and its debrief, however far it 
       kill()
       start([])
     }
+
+    newer = found_coop(ann, seed: 115)
+    play_the_move(ann, newer)
+    expect saved_each_day(ann, newer)[1] == "320.669"
+    expect ann.get("{newer}/debrief").json_at("saved_tons") == "759.219"
   })
 }
