@@ -31,3 +31,9 @@ test "a cart of damp grain queues at a full bin" {
   for _ in 0..60 { cart.haul(0, fields(), edit yard) }
   expect cart.is_queueing(yard) and cart.load.kg == 6_000 and not cart.is_on_road()
 }
+
+pub fn is_empty_in_yard(cart: Cart) -> Bool { cart.place is :yard and cart.load.kg == 0 }
+
+pub fn destination(cart: Cart) -> Size? {
+  if cart.place is :outbound(field, _) { field } else { none }
+}

@@ -110,6 +110,20 @@ pub fn Harvest.run_minute(edit self, now: Conditions) -> Work {
   claim every at, activity in result.activities { fits_lists(activity, @combines[at], @carts) }
   claim @carts.map(cart => cart.route) == (old @carts).map(cart => cart.route)
 
+  // Until cutting ends, a cart that's free to go never passes over a field that a combine is
+  // driving to cut.
+  claim if now.minute < now.weather.cutting_ends {
+    every at, cart in old @carts {
+      if cart.is_free() and not now.stops.has(:cart(at)) {
+        every position, field in cart.route {
+          if @is_headed_for(field, result.activities) {
+            @carts[at].is_bound_no_later_than(position)
+          }
+        }
+      }
+    }
+  }
+
   // No cart can reach a combine on the road, so one is never left there with nothing to do.
   claim every at, activity in result.activities {
     if @combines[at].is_on_road() { activity is :moving | :inspection | :breakdown }
@@ -163,6 +177,17 @@ spec fn fits_lists(activity: Activity, combine: Combine, carts: [Cart]) -> Bool 
   if activity is :no_cart_sent | :carts_elsewhere {
     combine.field is some(field)
       and (activity is :carts_elsewhere) == any cart in carts { cart.route.has(field) }
+  }
+}
+
+// Whether a combine spent the minute driving to a field on its route that still has grain.
+spec fn Harvest.is_headed_for(self, field: Size, activities: [Activity]) -> Bool {
+  any at, combine in @combines {
+    activities[at] is :moving
+      and combine.field == field
+      and combine.route.has(field)
+      and field < @fields.size
+      and @fields[field].standing > 0
   }
 }
 

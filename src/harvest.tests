@@ -1,3 +1,4 @@
+import ./cart { destination, is_empty_in_yard }
 import ./machine { StopCause }
 
 // The dew lifts just as a combine that set out at the start reaches its field.
@@ -190,6 +191,43 @@ test "if the carts list every field, all that the combines are sent to is stored
 
   _ = harvest.tally()
   expect harvest.yard.stored == sent.keys().sum(field => fields[field].crop)
+}
+
+// Three combines and then three carts get new lists each morning, and one is stopped for a while.
+data Shift { lists: [[Pick; 3]; 6], stopped: Pick, cause: StopCause, until: Minutes }
+
+// The fields are so small that combines often finish one, alone or together.
+test "whatever the orders, a free cart never passes over a field that a combine is driving to cut" (
+  minutes_to_cut: [Minutes; 4],
+  shifts: [Shift; 2],
+) {
+  fields = List.filled_by(4, at => Field("{at}", 0, 4 + 3 * at, 900 * minutes_to_cut[at], 13))
+  var harvest = Harvest(fields, 3, 3, Yard(20_000, 5_000))
+  weather = Weather { ..fair, cutting_ends: 150 }
+  for shift in shifts {
+    for at, picks in shift.lists {
+      harvest.assign(harvest.machines()[at], Set.of(picks.map(field => Size(field))).keys())
+    }
+
+    stopped = harvest.machines()[shift.stopped]
+    for minute in 0..300 {
+      before = copy harvest.carts
+      stops = Stops(if minute < 2 * shift.until - 2 { [(stopped, shift.cause)] } else { [] })
+      work = harvest.run_minute(Conditions { weather, minute, stops })
+      if minute >= weather.cutting_ends { continue }
+
+      for number, combine in harvest.combines {
+        goal = combine.field else continue
+        is_to_cut = combine.route.has(goal) and harvest.fields[goal].standing > 0
+        if work.activities[number] is not :moving or not is_to_cut { continue }
+        for at, cart in harvest.carts {
+          if stops.has(:cart(at)) or not is_empty_in_yard(before[at]) { continue }
+          position = cart.route.find(goal) else continue
+          expect destination(cart) is some(field) and cart.route[..position + 1].has(field)
+        }
+      }
+    }
+  }
 }
 
 // This times each cart's wait from outside. The time that it's stopped for doesn't count.
