@@ -18,6 +18,8 @@
 12. Reading a debrief changes nothing, and it's the same for every neighbor, every time.
 13. Only a neighbor can rename our co-op, and only to a name that a new co-op could have.
 14. Renaming never starts or delays a day, and never changes what we harvest.
+15. In a new co-op, until cutting ends, no cart sets off for a later field on its list while a working combine heads for an earlier one.
+16. An upgrade never changes the tons in our reports or our debrief, or takes our debrief away.
 
 ## Other rules that a player would notice
 - An evening ends when every neighbor is ready, or when the co-op's own time limit is up, so one absent player can't stall the rest.
@@ -27,6 +29,9 @@
 - A full combine stops cutting, but may drive to its next field.
 - The secrets needn't hold against someone who picks the `seed`, or searches for it from the forecast.
 - A spare cart doesn't move on down its list. Three carts with the same list all serve its first working field.
+- In the minute that a combine with grain sets off, it counts for both fields, and a cart serves whichever it lists first. So a cart that lists the new field first leaves without that last unloading.
+- Of two combines in a field, the later-numbered one sets off in the very minute that the other finishes it. A cart that's empty in the yard counts it at once. One that's in a field has already spent that minute there, and counts it in the next.
+- A combine with an empty tank doesn't draw carts to a field that it won't cut, even while it's still driving there.
 - A day runs from 08:00 to 08:00. Carts and the dryer work on through the night, and a timeline ends when cutting does.
 - If the last field on a combine's list is finished while it's driving there, it still arrives, and waits there for a cart.
 - At a full bin, the cart that has waited longest tips first. Time at an inspection doesn't count, and a tie goes to the lower number. A dry load never waits.

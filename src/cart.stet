@@ -28,11 +28,16 @@ pub fn Cart.is_in(self, field: Size) -> Bool { @place is :in_field(here) and her
 pub fn Cart.is_on_road(self) -> Bool { @place is :outbound(_, _) | :inbound(_) }
 
 // Whether it's in the yard with nothing to tip, and so could set off.
-pub spec fn Cart.is_free(self) -> Bool { @place is :yard and @load.kg == 0 }
+pub fn Cart.is_free(self) -> Bool { @place is :yard and @load.kg == 0 }
 
 // Whether it's on its way to the field at this position on its route, or to an earlier one.
 pub spec fn Cart.is_bound_no_later_than(self, position: Int) -> Bool {
   @place is :outbound(field, _) and any at, listed in @route { listed == field and at <= position }
+}
+
+// A cart serves the first field on its route where a combine can use it.
+pub fn Cart.target(self, in_need: [Size]) -> Size? {
+  @route.first_where(field => in_need.has(field))
 }
 
 // Whether the dryer's bin is too full for the cart to tip at its usual rate.

@@ -34,6 +34,20 @@ pub fn Combine.next_field(self, fields: [Field]) -> Size? {
   @route.first_where(field => fields[field].standing > 0)
 }
 
+// Whether it's in this field or driving there, and has it on its route with grain still standing.
+pub spec fn Combine.is_sent_to_cut(self, field: Size, fields: [Field]) -> Bool {
+  @field == field and @route.has(field) and field < fields.size and fields[field].standing > 0
+}
+
+// Whether every field on its route ahead of the one that it's driving to is finished.
+pub spec fn Combine.is_on_course(self, fields: [Field]) -> Bool {
+  every at, field in @route {
+    if field < fields.size and fields[field].standing > 0 {
+      any earlier, listed in @route { earlier <= at and @field == listed }
+    }
+  }
+}
+
 // Spends a minute on the way to a field. Returns false if the combine is there already.
 pub fn Combine.drive_to(edit self, field: Size) -> Bool {
   claim @tank == old @tank

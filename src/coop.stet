@@ -73,7 +73,7 @@ pub Coop is Equal, store.Row
 
 pub fn Coop.new(take terms: Terms, member: Str, member_name: Str, now: Moment) -> Coop {
   proved require is_readable(terms.name)
-  claim result.name() == terms.name
+  claim result.name() == terms.name and result.season.harvest.timing is :prompt
   claim every neighbor in result.neighbors { neighbor.agreed_to is none }
 
   season = Season(terms.farms, terms.seed)

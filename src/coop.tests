@@ -1,3 +1,4 @@
+import ./harvest { Timing }
 import ./season { set_season_secrets }
 import ./workshop { Secret }
 
@@ -59,6 +60,11 @@ test "of all characters, just the controls spoil a name, and white space can't b
     == [0x20, 0xa0, 0x1680]
       + List.filled_by(11, at => 0x2000 + at)
       + [0x2028, 0x2029, 0x202f, 0x205f, 0x3000]
+}
+
+// Makes a co-op that has had no orders yet into one that was founded with this timing.
+pub fn set_timing(edit coop: Coop, timing: Timing) {
+  coop.season = Season(coop.terms.farms, coop.terms.seed, timing)
 }
 
 pub fn set_coop_secrets(edit coop: Coop, secret: Secret) {

@@ -91,7 +91,7 @@ data History {
 
 fn History.of(coop: Coop) -> History {
   plans = coop.season.plans
-  var replay = Replay.of(Season(coop.terms.farms, coop.terms.seed))
+  var replay = Replay.of(Season(coop.terms.farms, coop.terms.seed, coop.season.harvest.timing))
   var evenings: List<Replay> = [replay], breakdowns = Map<Part, (Day, Breakdown)>()
   for at, plan in plans {
     for breakdown in replay.run_day(plan) { breakdowns[breakdown.part] = (at + 1, breakdown) }

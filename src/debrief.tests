@@ -1,8 +1,9 @@
 // Checks debriefs against a slow model, which shares no code with a replay. For each question it
 // plays a whole new season, as another co-op with the same seed would, and reads its reports.
 import random
-import ./coop { Terms }
+import ./coop { Terms, set_timing }
 import ./field { FarmCount }
+import ./harvest { Timing }
 import ./report { Report }
 import ./season { Order, prolong_in_season, sensible_orders }
 import ./workshop { shows }
@@ -92,9 +93,10 @@ fn draw_orders(season: Season, edit rng: random.Rng) -> Orders {
 }
 
 // Returns a co-op after the rain, and what its players did.
-fn finished_coop(farms: FarmCount, seed: u32) -> (Coop, List<Orders>) {
+fn finished_coop(farms: FarmCount, seed: u32, timing: Timing = :prompt) -> (Coop, List<Orders>) {
   var now = Moment.epoch(), rng = random.new(seed), orders = List<Orders>()
   var coop = Coop(Terms { name: "Valley", farms, seed, evening_minutes: 60 }, "ann", "Ann", now)
+  set_timing(edit coop, timing)
   for day in 1..=6 {
     evening = draw_orders(coop.season, edit rng)
     for order in evening.assignments + evening.queue.map(part => Order.book(part)) {
@@ -165,10 +167,10 @@ test "every lesson of the largest co-op agrees with the model, whatever became o
 }
 
 // Adds up the tons in the debriefs of some seasons of each size, and in their reports' costs.
-fn tons_in_seasons() -> List<Int> {
+fn tons_in_seasons(timing: Timing) -> List<Int> {
   var saved = 0, daily_costs = 0, costs = 0, replays = 0
   for seed in 0..15 {
-    (coop, _) = finished_coop(2 + seed % 5, u32(seed))
+    (coop, _) = finished_coop(2 + seed % 5, u32(seed), timing)
     debrief = Debrief.of(coop)
     saved += debrief.saved
     daily_costs += coop.season.breakdown_cost.kg
@@ -186,7 +188,11 @@ fn tons_in_seasons() -> List<Int> {
 // or take them away. Give it to new co-ops alone.
 test "a season's tons are what they were in the build that founded it" {
   set_time_limit(120s)
-  expect tons_in_seasons() == [31_923_753, 2_446_233, 3_831_185, 1_909_763_991]
+  timing = each(Timing.all)
+  expect tons_in_seasons(timing) == match timing {
+    :minute_late => [31_923_753, 2_446_233, 3_831_185, 1_909_763_991]
+    :prompt => [31_902_559, 2_442_499, 3_872_273, 1_908_301_389]
+  }
 }
 
 fn best_of(saved: [Kg], fate: Fate = :left(100)) -> Day? {

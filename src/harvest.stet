@@ -9,12 +9,18 @@ import ./parts { are_distinct }
 import ./weather { Minute, Weather }
 import ./yard { Yard }
 
+// When carts start to count a combine at its next field: in the minute that it sets off, or in the
+// one after. A season keeps the timing that it began with, so that it replays as it was played.
+pub type Timing = prompt | minute_late
+
 pub type Harvest {
   pub readonly crop: Kg,
   pub readonly fields: List<Field>,
   pub readonly combines: List<Combine>,
   pub readonly carts: List<Cart>,
   pub readonly yard: Yard,
+  // The default is for those that earlier builds stored.
+  pub readonly timing: Timing = :minute_late,
 }
   // Every kilogram of the crop is in exactly one place.
   claim @crop
@@ -25,7 +31,7 @@ pub type Harvest {
       + @yard.stored
       + @yard.heated
   claim every method {
-    @crop == old @crop and @combines.size == (old @combines).size
+    @crop == old @crop and @combines.size == (old @combines).size and @timing == old @timing
   }
   claim every method {
     @fields.size == (old @fields).size
@@ -40,6 +46,7 @@ pub fn Harvest.new(
   combines: Size,
   carts: Size,
   take yard: Yard,
+  timing: Timing = :prompt,
 ) -> Harvest {
   proved require yard.bin.kg == 0 and yard.stored == 0 and yard.heated == 0
 
@@ -49,6 +56,7 @@ pub fn Harvest.new(
     combines: List.filled(combines, Combine()),
     carts: List.filled(carts, Cart()),
     yard,
+    timing,
   }
 }
 
@@ -112,7 +120,7 @@ pub fn Harvest.run_minute(edit self, now: Conditions) -> Work {
 
   // Until cutting ends, a cart that's free to go never passes over a field that a combine is
   // driving to cut.
-  claim if now.minute < now.weather.cutting_ends {
+  claim if @timing is :prompt and now.minute < now.weather.cutting_ends {
     every at, cart in old @carts {
       if cart.is_free() and not now.stops.has(:cart(at)) {
         every position, field in cart.route {
@@ -140,18 +148,29 @@ pub fn Harvest.run_minute(edit self, now: Conditions) -> Work {
   if now.minute % 60 == 0 { @yard.heat() }
   if not now.stops.has(:dryer) and @yard.dry() { running.push(:dryer) }
 
-  for at in @carts_in_turn() {
+  new_fields = @new_fields(now)
+  var in_need = @fields_in_need(now, new_fields)
+  free = @free_carts(now.stops)
+  @haul(free, in_need, now.stops)
+  @unload_combines(now.stops)
+  activities = @run_combines(now, new_fields)
+
+  // Free carts go last, and look again. If one combine has just finished another's field, the other
+  // may have set off in this same minute, which nobody could know at its start.
+  if @is_prompt(now) and activities.has(:moving) { in_need = @fields_in_need(now, in_need) }
+  @send_out(free, in_need)
+
+  for at, cart in @carts {
     invariant every machine in running { machine is not :combine(_) }
 
-    if now.stops.has(:cart(at)) { continue }
-    target = @target_of(@carts[at], now)
-    @carts[at].haul(target, @fields, edit @yard)
-    if @carts[at].is_on_road() { running.push(:cart(at)) }
+    if cart.is_on_road() and not now.stops.has(:cart(at)) { running.push(:cart(at)) }
   }
 
-  @unload_combines(now.stops)
-  activities = @run_combines(now)
   for at, activity in activities {
+    invariant every earlier in 0..at {
+      if activities[earlier] is :cutting { running.has(:combine(earlier)) }
+    }
+
     if activity is :cutting { running.push(:combine(at)) }
   }
 
@@ -183,11 +202,59 @@ spec fn fits_lists(activity: Activity, combine: Combine, carts: [Cart]) -> Bool 
 // Whether a combine spent the minute driving to a field on its route that still has grain.
 spec fn Harvest.is_headed_for(self, field: Size, activities: [Activity]) -> Bool {
   any at, combine in @combines {
-    activities[at] is :moving
-      and combine.field == field
-      and combine.route.has(field)
-      and field < @fields.size
-      and @fields[field].standing > 0
+    activities[at] is :moving and combine.is_sent_to_cut(field, @fields)
+  }
+}
+
+// The working carts that could set off in this minute.
+fn Harvest.free_carts(self, stops: Stops) -> List<Size> {
+  claim every at: Size {
+    result.has(at) == (at < @carts.size and @carts[at].is_free() and not stops.has(:cart(at)))
+  }
+
+  var free = List<Size>()
+  for at, cart in @carts {
+    if cart.is_free() and not stops.has(:cart(at)) { free.push(at) }
+  }
+
+  free
+}
+
+// Gives each working cart its minute, except for those that are `free`.
+fn Harvest.haul(edit self, free: [Size], in_need: [Size], stops: Stops) {
+  claim @combines == old @combines and @fields == old @fields
+  claim @carts.map(cart => cart.route) == (old @carts).map(cart => cart.route)
+  claim every at, cart in old @carts {
+    if free.has(at) { @carts[at] == cart }
+  }
+
+  for at in @carts_in_turn() {
+    if free.has(at) or stops.has(:cart(at)) { continue }
+    @carts[at].haul(@carts[at].target(in_need), @fields, edit @yard)
+  }
+}
+
+fn Harvest.send_out(edit self, free: [Size], in_need: [Size]) {
+  proved require every at, cart in @carts {
+    if free.has(at) { cart.is_free() }
+  }
+
+  claim @combines == old @combines and @fields == old @fields
+  claim @carts.map(cart => cart.route) == (old @carts).map(cart => cart.route)
+  claim every at, cart in old @carts {
+    every field: Size { @carts[at].is_in(field) == cart.is_in(field) }
+  }
+
+  claim every at, cart in old @carts {
+    every position, field in cart.route {
+      if free.has(at) and in_need.has(field) { @carts[at].is_bound_no_later_than(position) }
+    }
+  }
+
+  for at in 0..@carts.size {
+    if free.has(at) {
+      @carts[at].haul(@carts[at].target(in_need), @fields, edit @yard)
+    }
   }
 }
 
@@ -196,25 +263,54 @@ fn Harvest.carts_in_turn(self) -> List<Size> {
   List.filled_by(@carts.size, at => Size(at)).sorted_by(at => -@carts[at].minutes_waited)
 }
 
-// A cart serves the first field on its route where a combine can use it.
-fn Harvest.target_of(self, cart: Cart, now: Conditions) -> Size? {
-  cart.route.first_where(field => @needs_cart(field, now))
+// Whether carts count a combine at its next field in this minute, should it set off in it.
+fn Harvest.is_prompt(self, now: Conditions) -> Bool {
+  @timing is :prompt and now.minute < now.weather.cutting_ends
 }
 
-fn Harvest.needs_cart(self, field: Size, now: Conditions) -> Bool {
+// The fields that combines are about to set off for, if carts already count them there.
+fn Harvest.new_fields(self, now: Conditions) -> List<Size> {
+  if not @is_prompt(now) { return [] }
+  var fields = List<Size>()
   for at, combine in @combines {
-    if combine.field != field or now.stops.has(:combine(at)) { continue }
-    will_cut = now.minute < now.weather.cutting_ends and combine.next_field(@fields) == field
-    if will_cut or combine.tank.kg > 0 { return true }
+    next = combine.next_field(@fields) else continue
+    if combine.field != next and not now.stops.has(:combine(at)) { fields.push(next) }
   }
 
-  false
+  fields
+}
+
+// Adds to `others` each field where a working combine can use a cart, or will when it arrives.
+fn Harvest.fields_in_need(self, now: Conditions, others: [Size]) -> List<Size> {
+  claim every at, combine in @combines {
+    if now.minute < now.weather.cutting_ends
+        and not now.stops.has(:combine(at))
+        and combine.is_on_course(@fields) {
+      every field in combine.route {
+        if combine.is_sent_to_cut(field, @fields) { result.has(field) }
+      }
+    }
+  }
+
+  var fields = copy others
+  for at, combine in @combines {
+    field = combine.field else continue
+    if now.stops.has(:combine(at)) { continue }
+    will_cut = now.minute < now.weather.cutting_ends and combine.next_field(@fields) == field
+    if will_cut or combine.tank.kg > 0 { fields.push(field) }
+  }
+
+  fields
 }
 
 // A cart is beside one combine in any minute. The fullest tank picks first.
 fn Harvest.unload_combines(edit self, stops: Stops) {
   claim every at, combine in old @combines {
     if is_stuck(combine, @carts) { @combines[at] == combine }
+  }
+
+  claim every at, cart in old @carts {
+    if cart.is_free() { @carts[at] == cart }
   }
 
   var taken = List<Size>()
@@ -239,7 +335,7 @@ fn Harvest.cart_for(self, combine: Combine, taken: [Size], stops: Stops) -> Size
     .max_by(at => @carts[at].load.kg)
 }
 
-fn Harvest.run_combines(edit self, now: Conditions) -> List<Activity> {
+fn Harvest.run_combines(edit self, now: Conditions, new_fields: [Size]) -> List<Activity> {
   claim result.size == @combines.size and @carts == old @carts
   claim every at, combine in old @combines {
     if combine.is_full() {
@@ -262,12 +358,18 @@ fn Harvest.run_combines(edit self, now: Conditions) -> List<Activity> {
     if @combines[at].is_on_road() { activity is :moving | :inspection | :breakdown }
   }
 
+  claim every at, activity in result {
+    if activity is :moving {
+      not now.stops.has(:combine(at)) and @combines[at].is_on_course(@fields)
+    }
+  }
+
   var activities = List<Activity>()
-  for at in 0..@combines.size { activities.push(@run_combine(at, now)) }
+  for at in 0..@combines.size { activities.push(@run_combine(at, now, new_fields)) }
   activities
 }
 
-fn Harvest.run_combine(edit self, at: Size, now: Conditions) -> Activity {
+fn Harvest.run_combine(edit self, at: Size, now: Conditions, new_fields: [Size]) -> Activity {
   require at < @combines.size
   claim if (old @combines)[at].is_full() {
     result is not :cutting and @combines[at].tank == (old @combines)[at].tank
@@ -289,17 +391,18 @@ fn Harvest.run_combine(edit self, at: Size, now: Conditions) -> Activity {
   if @combines[at].drive_to(field) { return :moving }
   if next is none { return :no_field }
   if not now.weather.is_fit_to_cut(now.minute) { return :dew }
-  if @combines[at].is_full() { return @why_no_cart(field, now) }
+  if @combines[at].is_full() { return @why_no_cart(field, now, new_fields) }
   @combines[at].cut(edit @fields[field], now.weather, now.minute)
   :cutting
 }
 
 // Names what's furthest down the line, since mending that is what would free the combine.
-fn Harvest.why_no_cart(self, field: Size, now: Conditions) -> Activity {
+fn Harvest.why_no_cart(self, field: Size, now: Conditions, new_fields: [Size]) -> Activity {
   claim result.is_waiting_for_cart()
 
+  in_need = @fields_in_need(now, new_fields)
   sent =
-    List.filled_by(@carts.size, at => Size(at)).filter(at => @target_of(@carts[at], now) == field)
+    List.filled_by(@carts.size, at => Size(at)).filter(at => @carts[at].target(in_need) == field)
   if sent.is_empty() {
     return if @carts.any(cart => cart.route.has(field)) { :carts_elsewhere } else { :no_cart_sent }
   }

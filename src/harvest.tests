@@ -9,7 +9,11 @@ const far = 1
 const wet = 2
 const small = 3
 
-fn harvest_with(combines: List<List<Size>>, carts: List<List<Size>>) -> Harvest {
+fn harvest_with(
+  combines: List<List<Size>>,
+  carts: List<List<Size>>,
+  timing: Timing = :prompt,
+) -> Harvest {
   fields: List<Field> = [
     Field("near", 0, 5, 500_000, 13),
     Field("far", 0, 25, 500_000, 13),
@@ -17,7 +21,7 @@ fn harvest_with(combines: List<List<Size>>, carts: List<List<Size>>) -> Harvest 
     Field("small", 1, 5, 9_100, 13),
   ]
 
-  var harvest = Harvest(fields, combines.size, carts.size, Yard(20_000, 5_000))
+  var harvest = Harvest(fields, combines.size, carts.size, Yard(20_000, 5_000), timing)
   for at, route in combines { harvest.assign(:combine(at), route) }
   for at, route in carts { harvest.assign(:cart(at), route) }
   harvest
@@ -78,7 +82,74 @@ test "a cart leaves a broken combine for the next field on its route" {
   var harvest = harvest_with([[far], [near]], [[far, near]])
   _ = harvest.run_minute(Conditions { weather: fair, minute: 0, stops: Stops() })
   tallies = harvest.tally(broken(:combine(0)))
-  expect tallies[0][:breakdown] == 630 and tallies[1][:cutting] == 600
+  expect tallies[0][:breakdown] == 630
+
+  // The cart had already set off for the far field, so it gets to the near one six minutes late.
+  expect tallies[1][:cutting] == 594 and tallies[1][:carts_busy] == 6
+}
+
+// Returns the first minutes in which this combine and the last cart were heading for the far field.
+fn Harvest.set_off_times(edit self, combine: Size, stops_at: fn(Minute) -> Stops) -> (Int?, Int?) {
+  var times: (Int?, Int?) = (none, none)
+  for minute in 0..1440 {
+    _ = @run_minute(Conditions { weather: fair, minute, stops: stops_at(minute) })
+    if @combines[combine].field == far { times.0 = times.0 else minute }
+    if destination(@carts[@carts.size - 1]) == far { times.1 = times.1 else minute }
+  }
+
+  times
+}
+
+test "a cart sets off with its combine, or a minute after it in an older co-op" {
+  (timing, lag) = each((Timing.prompt, 0), (Timing.minute_late, 1))
+  var morning = harvest_with([[far]], [[far]], timing)
+  expect morning.set_off_times(0, _ => Stops()) == (0, lag)
+
+  for cause in StopCause.all {
+    var stopped = harvest_with([[far]], [[far]], timing)
+    expect stopped.set_off_times(0, minute => {
+      Stops(if minute < 100 { [(Machine.combine(0), cause)] } else { [] })
+    }) == (100, 100 + lag)
+  }
+
+  // The small field takes 31 minutes to cut.
+  var alone = harvest_with([[small, far]], [[small], [far]], timing)
+  expect alone.set_off_times(0, _ => Stops()) == (61, 61 + lag)
+
+  // The first combine finishes it in the sixteenth, and the second leaves in that same minute.
+  var together = harvest_with([[small], [small, far]], [[small], [far]], timing)
+  expect together.set_off_times(1, _ => Stops()) == (45, 45 + lag)
+}
+
+test "a combine unloads in the minute that it leaves, even into a cart that lists its next field" {
+  var harvest = harvest_with([[small, far]], [[small, far]])
+  for minute in 0..=61 {
+    _ = harvest.run_minute(Conditions { weather: fair, minute, stops: Stops() })
+  }
+
+  expect harvest.combines[0].field == far and harvest.combines[0].tank.kg == 0
+  expect harvest.carts[0].load.kg == 9_100
+}
+
+test "once cutting has ended, a cart doesn't count a combine until the minute after it sets off" {
+  var harvest = harvest_with([[near]], [[far]])
+  for minute in 0..630 {
+    _ = harvest.run_minute(Conditions { weather: fair, minute, stops: Stops() })
+  }
+
+  harvest.assign(:combine(0), [far])
+  for minute in 630..=631 {
+    _ = harvest.run_minute(Conditions { weather: fair, minute, stops: Stops() })
+    expect harvest.combines[0].field == far and harvest.carts[0].is_on_road() == (minute == 631)
+  }
+}
+
+test "a cart in a field is called away in the minute that a combine sets off for an earlier one" {
+  var harvest = harvest_with([[small, far], [near]], [[small], [far, near]])
+  for minute in 0..=61 {
+    _ = harvest.run_minute(Conditions { weather: fair, minute, stops: Stops() })
+    if minute >= 30 { expect harvest.carts[1].is_in(near) == (minute < 61) }
+  }
 }
 
 test "a cart that lists a combine's field after another is elsewhere, even while it's stopped" {

@@ -4,7 +4,7 @@ import random
 import server/store
 import ./field { FarmCount, draw_fields }
 import ./grain { Kg }
-import ./harvest { Conditions, Harvest, Work, is_cut_by }
+import ./harvest { Conditions, Harvest, Timing, Work, is_cut_by }
 import ./machine { Activity, Machine, StopCause, Stops }
 import ./parts { Part }
 import ./report { Account, Cost, Report }
@@ -50,7 +50,8 @@ pub type Season {
 
 pub Season is Equal, store.Row
 
-pub fn Season.new(farms: FarmCount, seed: u32) -> Season {
+pub fn Season.new(farms: FarmCount, seed: u32, timing: Timing = :prompt) -> Season {
+  claim result.harvest.timing == timing
   claim result.days_run == 0 and result.workshop.symptoms.is_empty()
   claim result.account().standing == result.account().crop
 
@@ -59,7 +60,7 @@ pub fn Season.new(farms: FarmCount, seed: u32) -> Season {
   (combines, carts) = fleet(farms)
   fields = draw_fields(farms, combines * crop_kg_per_combine, edit rng)
   yard = Yard(combines * bin_kg_per_combine, combines * drying_grams_per_combine)
-  harvest = Harvest(fields, combines, carts, yard)
+  harvest = Harvest(fields, combines, carts, yard, timing)
   workshop = Workshop(harvest.machines(), edit rng)
   Season { forecast, harvest, workshop }
 }
@@ -119,7 +120,7 @@ pub spec fn Season.has_account(self, account: Account) -> Bool {
 pub fn Season.account(self) -> Account {
   claim @has_account(result)
 
-  Harvest { crop, fields, combines, carts, yard } = @harvest
+  Harvest { crop, fields, combines, carts, yard, .. } = @harvest
   standing = fields.sum(field => field.standing)
   in_tanks = combines.sum(combine => combine.tank.kg)
   in_carts = carts.sum(cart => cart.load.kg)
