@@ -48,6 +48,15 @@ fn debrief_after(player: TestClient, bookings: [(Int, Str)]) -> Reply {
   player.get("{coop}/debrief")
 }
 
+// Every machine gets all six fields, in the co-op's order.
+fn all_six_coop(player: TestClient, seed: Int, bookings: [(Int, Str)] = []) -> Text {
+  coop = found_coop(player, seed: seed)
+  fields = `["alder-home","alder-hill","alder-river","birch-home","birch-hill","birch-river"]`
+  for (machine, _) in usual_lists { assign(player, coop, 1, machine, fields) }
+  play(player, coop, 6, bookings)
+  coop
+}
+
 fn refusal(reply: Reply) -> Text { "{reply.status()} {reply.text_at("error")}" }
 
 // These aren't the server's types, so a renamed or misplaced field is noticed.
@@ -170,6 +179,21 @@ test "the debrief shows a close call, and a breakdown that was lucky" {
     hub = noise_in(debrief, "cart-2/hub")
     expect hub.story().ends_with("worn, broke_down on 5, cost -0.065 in 0")
     expect hub.cost?.tons_per_hour is none
+  })
+}
+
+test "a worn part that would have lasted has no best day, whether or not it was inspected" {
+  with_server(() => {
+    ann = sign_up("ann")
+    left = noise_in(ann.get("{all_six_coop(ann, 48)}/debrief"), "combine-2/knife")
+    expect left.story().ends_with("worn, left with 225 left")
+    expect left.saved_if_left_tons.text() == "1087.174" and left.advice().contains("4: 1205.964")
+    expect left.best_day is none
+
+    debrief = ann.get("{all_six_coop(ann, 48, [(4, "combine-2/knife")])}/debrief")
+    expect debrief.json_at("saved_tons") == "1205.964"
+    inspected = noise_in(debrief, "combine-2/knife")
+    expect inspected.story().contains("worn, inspected on 4") and inspected.best_day is none
   })
 }
 
