@@ -31,6 +31,14 @@ fn play(terms: Terms, orders: [Orders], never_failing: [Part] = []) -> Played {
 
 fn Played.saved(self) -> Kg { @reports[5].closing.stored }
 
+fn Played.has_failed(self, part: Part) -> Bool {
+  @reports.any(report => report.breakdowns.any(each => each.part == part))
+}
+
+fn never_booking(part: Part, orders: [Orders]) -> List<Orders> {
+  orders.map(evening => Orders { ..evening, queue: evening.queue.filter(each => each != part) })
+}
+
 // Works the part's machine until it breaks, for longer than any life in the handbook.
 fn minutes_to_break(season: Season, part: Part) -> Size? {
   var workshop = copy season.workshop
@@ -57,8 +65,8 @@ fn model_fate(terms: Terms, orders: [Orders], real: Played, part: Part) -> Fate 
 }
 
 fn model_lesson(terms: Terms, orders: [Orders], real: Played, part: Part, since: Day) -> Lesson {
-  var never_booked = copy orders, choices = List<Choice>()
-  for edit evening in never_booked { evening.queue.retain(each => each != part) }
+  never_booked = never_booking(part, orders)
+  var choices = List<Choice>()
   for at in since..6 {
     var once = copy never_booked
     once[at].queue = if orders[at].queue.has(part) {
@@ -134,6 +142,11 @@ fn check_debrief(farms: FarmCount, seed: u32, one_in: Int) -> Debrief {
   for at, lesson in debrief.noises {
     if (at + seed) % one_in == 0 {
       expect lesson == model_lesson(coop.terms, orders, real, lesson.part, lesson.since)
+    }
+
+    // We're only told to inspect a part that breaks down for a co-op that leaves it.
+    if lesson.best_day() is not none {
+      expect play(coop.terms, never_booking(lesson.part, orders)).has_failed(lesson.part)
     }
 
     // What we really chose shows what we really saved.
