@@ -20,6 +20,7 @@
 14. Renaming never starts or delays a day, and never changes what we harvest.
 15. In a new co-op, until cutting ends, no cart sets off for a later field on its list while a working combine heads for an earlier one.
 16. An upgrade never changes the tons in our reports or our debrief, or takes our debrief away.
+17. A debrief never advises inspecting a part that would have lasted until the rain.
 
 ## Other rules that a player would notice
 - An evening ends when every neighbor is ready, or when the co-op's own time limit is up, so one absent player can't stall the rest.
@@ -56,4 +57,4 @@
 - A replay is the whole season again, with the same luck and each day's plan as it stood when that day ran, but for one change. All the parts wear as they then would. A booking whose part has no symptom that evening is skipped, takes no time, and isn't one of the mechanic's six.
 - A debrief's costs run to the rain. They come from replays in which one part, or every part, never fails, though an inspection still replaces a worn one. Their minutes are the real season's.
 - A debrief has each noise that a report of days 1 to 5 listed. Its choices are the later days on which the part hadn't yet failed and the mechanic had room, so there may be none. The inspection goes last in the queue, except on the day that it really happened.
-- A noise's best day is the latest of the choices that save most, if that beats leaving it. A harmless noise has none.
+- A noise's best day is the latest of the choices that save most, if that beats leaving it and its part `fails_if_left`. A breakdown on the night of day 6 counts as a failure, since grain can be saved until morning.

@@ -25,16 +25,27 @@ pub fn Fate.was_worn(self) -> Bool {
   }
 }
 
-// What there is to learn from one noise.
-pub data Lesson { part: Part, since: Day, fate: Fate, saved_if_left: Kg, choices: List<Choice> }
+// What there is to learn from one noise. `saved_if_left` and `fails_if_left` are from one replay,
+// in which its part is never inspected.
+pub data Lesson {
+  part: Part,
+  since: Day,
+  fate: Fate,
+  saved_if_left: Kg,
+  fails_if_left: Bool,
+  choices: List<Choice>,
+}
 
 // What the season would have saved, had a part been inspected on this day and no other.
 pub data Choice { day: Day, saved: Kg }
 
-// Any gain from stopping for a harmless noise is luck.
+// Any gain from stopping for a harmless noise is luck, and so is one for a part that would have
+// lasted.
 pub fn Lesson.best_day(self) -> Day? {
   claim (result is not none)
-    == (@fate.was_worn() and any choice in @choices { choice.saved > @saved_if_left })
+    == (@fate.was_worn()
+      and @fails_if_left
+      and any choice in @choices { choice.saved > @saved_if_left })
   claim if result is some(day) {
     any best in @choices {
       best.day == day and best.saved > @saved_if_left and every other in @choices {
@@ -44,7 +55,7 @@ pub fn Lesson.best_day(self) -> Day? {
   }
 
   best = try @choices.max_by(choice => (choice.saved, choice.day))
-  if @fate.was_worn() and best.saved > @saved_if_left { best.day } else { none }
+  if @fate.was_worn() and @fails_if_left and best.saved > @saved_if_left { best.day } else { none }
 }
 
 pub fn Debrief.of(coop: Coop) -> Debrief {
@@ -117,7 +128,7 @@ fn History.lesson(self, part: Part, since: Day) -> Lesson {
   })
 
   // Each choice is the same as leaving the part until its day comes, so it branches off there.
-  var left = copy @evenings[since], choices = List<Choice>()
+  var left = copy @evenings[since], choices = List<Choice>(), fails_if_left = false
   for at in since..season_days {
     var plan = copy @plans[at]
     plan.inspections.push_unique(part)
@@ -127,10 +138,17 @@ fn History.lesson(self, part: Part, since: Day) -> Lesson {
       choices.push(Choice { day: at + 1, saved: tried.saved_by_rain(left_alone) })
     }
 
-    _ = left.run_day(left_alone[at])
+    if left.run_day(left_alone[at]).any(each => each.part == part) { fails_if_left = true }
   }
 
-  Lesson { part, since, fate: @fate_of(part), saved_if_left: left.harvest.yard.stored, choices }
+  Lesson {
+    part,
+    since,
+    fate: @fate_of(part),
+    saved_if_left: left.harvest.yard.stored,
+    fails_if_left,
+    choices,
+  }
 }
 
 fn History.fate_of(self, part: Part) -> Fate {

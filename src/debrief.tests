@@ -81,8 +81,15 @@ fn model_lesson(terms: Terms, orders: [Orders], real: Played, part: Part, since:
     if not has_failed and others < 6 { choices.push(Choice { day: at + 1, saved: tried.saved() }) }
   }
 
-  saved_if_left = play(terms, never_booked).saved()
-  Lesson { part, since, fate: model_fate(terms, orders, real, part), saved_if_left, choices }
+  left = play(terms, never_booked)
+  Lesson {
+    part,
+    since,
+    fate: model_fate(terms, orders, real, part),
+    saved_if_left: left.saved(),
+    fails_if_left: left.has_failed(part),
+    choices,
+  }
 }
 
 // How players act. Half of the evenings have no bookings, and some fill the mechanic's morning.
@@ -154,6 +161,7 @@ fn check_debrief(farms: FarmCount, seed: u32, one_in: Int) -> Debrief {
       expect lesson.choices.has(Choice { day, saved: debrief.saved })
     } else {
       expect lesson.saved_if_left == debrief.saved
+      expect lesson.fails_if_left == real.has_failed(lesson.part)
     }
   }
 
@@ -208,14 +216,15 @@ test "a season's tons are what they were in the build that founded it" {
   }
 }
 
-fn best_of(saved: [Kg], fate: Fate = :left(100)) -> Day? {
+fn best_of(saved: [Kg], fate: Fate = :inspected(2, 100), fails_if_left: Bool = true) -> Day? {
   choices = List.filled_by(saved.size, at => Choice { day: at + 2, saved: saved[at] })
   part = Part { machine: :dryer, kind: :fan }
-  Lesson { part, since: 1, fate, saved_if_left: 10, choices }.best_day()
+  Lesson { part, since: 1, fate, saved_if_left: 10, fails_if_left, choices }.best_day()
 }
 
-test "the best day is the latest that saves most, if that beats leaving a part that's worn" {
+test "the best day is the latest that saves most, if that beats leaving a part that would fail" {
   expect best_of([12, 11, 12, 9]) == 4 and best_of([11]) == 2
   expect best_of([10, 9]) is none and best_of([]) is none
   expect best_of([12], each(Fate.left(none), :inspected(2, none))) is none
+  expect best_of([12], each(Fate.left(100), :inspected(2, 100)), fails_if_left: false) is none
 }

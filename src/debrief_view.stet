@@ -61,6 +61,7 @@ pub data NoiseView {
   life_left_minutes: Int? = none,
   cost: CostView? = none,
   saved_if_left_tons: Tons,
+  fails_if_left: Bool,
   choices: List<ChoiceView>,
   best_day: Int?,
 }
@@ -73,8 +74,9 @@ spec fn NoiseView.shows(self, lesson: Lesson) -> Bool {
     and @shows_fate(lesson.fate)
     and (@found is :worn) == (@outcome is :broke_down or @life_left_minutes is not none)
     and @saved_if_left_tons.units == lesson.saved_if_left
+    and @fails_if_left == lesson.fails_if_left
     and @best_day == lesson.best_day()
-    and (@found is :worn or @best_day is none)
+    and (@best_day is none or (@found is :worn and @fails_if_left))
     and @choices.size == lesson.choices.size
     and every at, choice in lesson.choices {
       @choices[at].inspect_on == choice.day and @choices[at].saved_tons.units == choice.saved
@@ -105,6 +107,7 @@ fn NoiseView.of(lesson: Lesson) -> NoiseView {
     found: if lesson.fate.was_worn() { :worn } else { :harmless },
     outcome: :left,
     saved_if_left_tons: tons(lesson.saved_if_left),
+    fails_if_left: lesson.fails_if_left,
     choices: lesson.choices.map(each => ChoiceView {
       inspect_on: each.day,
       saved_tons: tons(each.saved),

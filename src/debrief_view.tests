@@ -70,6 +70,7 @@ data SentNoise is Json {
   life_left_minutes: Int?,
   cost: SentCost?,
   saved_if_left_tons: Tons,
+  fails_if_left: Bool,
   choices: List<SentChoice>,
   best_day: Int?,
 }
@@ -188,12 +189,26 @@ test "a worn part that would have lasted has no best day, whether or not it was 
     left = noise_in(ann.get("{all_six_coop(ann, 48)}/debrief"), "combine-2/knife")
     expect left.story().ends_with("worn, left with 225 left")
     expect left.saved_if_left_tons.text() == "1087.174" and left.advice().contains("4: 1205.964")
-    expect left.best_day is none
+    expect not left.fails_if_left and left.best_day is none
 
     debrief = ann.get("{all_six_coop(ann, 48, [(4, "combine-2/knife")])}/debrief")
     expect debrief.json_at("saved_tons") == "1205.964"
     inspected = noise_in(debrief, "combine-2/knife")
-    expect inspected.story().contains("worn, inspected on 4") and inspected.best_day is none
+    expect inspected.story().contains("worn, inspected on 4")
+    expect not inspected.fails_if_left and inspected.best_day is none
+  })
+}
+
+test "a part that would have failed keeps its best day, whether or not it was inspected" {
+  with_server(() => {
+    ann = sign_up("ann")
+    broken = noise_in(ann.get("{all_six_coop(ann, 48)}/debrief"), "combine-2/bearing")
+    expect broken.outcome == "broke_down" and broken.fails_if_left and broken.best_day == 3
+
+    debrief = ann.get("{all_six_coop(ann, 48, [(3, "combine-2/bearing")])}/debrief")
+    expect debrief.json_at("saved_tons") == "1192.581"
+    inspected = noise_in(debrief, "combine-2/bearing")
+    expect inspected.outcome == "inspected" and inspected.fails_if_left and inspected.best_day == 3
   })
 }
 

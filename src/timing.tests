@@ -75,6 +75,11 @@ test "an older co-op keeps its timing, its tons and its debrief, however far it 
     debrief = ann.get("{coops[2]}/debrief")
     expect debrief.status() == 200 and debrief.json_at("saved_tons") == "759.228"
     expect debrief.json_at("breakdown_cost.tons") == "0.147"
+    expect List.filled_by(
+      debrief.int_at("noises.size"),
+      at => debrief.json_at("noises.{at}.fails_if_left"),
+    ) == ["false", "true", "false", "true", "true", "false"]
+    expect not debrief.json_at("noises.0").contains("best_day")  // It had one before the upgrade.
 
     for coop in coops[..2] { play_the_move(ann, coop) }
     for _ in 0..2 {
