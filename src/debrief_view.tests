@@ -69,12 +69,14 @@ data SentNoise is Json {
   day: Int?,
   life_left_minutes: Int?,
   cost: SentCost?,
+  knock_on: List<SentKnockOn>?,
   saved_if_left_tons: Tons,
   fails_if_left: Bool,
   choices: List<SentChoice>,
   best_day: Int?,
 }
 
+data SentKnockOn { machine: Text, part: Text, working_minutes: Int, replay_minutes: Int }
 data SentChoice { inspect_on: Int, saved_tons: Tons }
 data SentCost { working_minutes: Int, tons: Tons, tons_per_hour: Tons? }
 
@@ -93,6 +95,12 @@ fn SentNoise.story(self) -> Text {
   if @life_left_minutes is some(minutes) { story += " with {minutes} left" }
   if @cost is some(cost) { story += ", cost {cost.tons} in {cost.working_minutes}" }
   story
+}
+
+fn SentNoise.knock_ons(self) -> Text? {
+  (try @knock_on)
+    .map(each => "{each.machine} {each.part} {each.working_minutes} to {each.replay_minutes}")
+    .join(", ")
 }
 
 fn SentNoise.advice(self) -> Text {
@@ -209,6 +217,50 @@ test "a part that would have failed keeps its best day, whether or not it was in
     expect debrief.json_at("saved_tons") == "1192.581"
     inspected = noise_in(debrief, "combine-2/bearing")
     expect inspected.outcome == "inspected" and inspected.fails_if_left and inspected.best_day == 3
+  })
+}
+
+test "a cost that's mostly another breakdown's changed timing names that breakdown" {
+  with_server(() => {
+    ann = sign_up("ann")
+    debrief = ann.get("{all_six_coop(ann, 225)}/debrief")
+    (knife, bearing) =
+      (noise_in(debrief, "combine-2/knife"), noise_in(debrief, "combine-2/bearing"))
+    expect knife.story().contains("cost 160.754") and bearing.story().contains("cost 128.417")
+    expect knife.knock_ons() == "combine-2 bearing 430 to 2"
+    expect bearing.knock_ons() == ""
+  })
+}
+
+test "a cost that differs from day 6's report names the part that would have failed instead" {
+  with_server(() => {
+    ann = sign_up("ann")
+    coop = all_six_coop(ann, 60)
+    report = ann.get("{coop}/days/6/report")
+    expect report.text_at("breakdowns.0.part") == "knife"
+    expect report.json_at("breakdowns.0.cost.tons") == "35.985"
+
+    debrief = ann.get("{coop}/debrief")
+    knife = noise_in(debrief, "combine-2/knife")
+    expect knife.story().contains("cost 3.285")
+    expect knife.knock_ons() == "combine-2 bearing 0 to 109"
+    auger = noise_in(debrief, "dryer/auger")
+    expect auger.found == "harmless" and not auger.fails_if_left
+  })
+}
+
+test "knock-ons are in the order of machines and then parts, and only a breakdown has them" {
+  with_server(() => {
+    ann = sign_up("ann")
+    debrief = ann.get("{all_six_coop(ann, 48)}/debrief")
+    bearing = noise_in(debrief, "combine-2/bearing")
+    expect bearing.story().contains("cost 85.656")
+    expect bearing.knock_ons()
+      == "combine-2 chain 0 to 24, combine-2 knife 0 to 120, cart-3 hose 0 to 120"
+    expect noise_in(debrief, "combine-2/knife").knock_on is none
+
+    inspected = ann.get("{all_six_coop(ann, 48, [(3, "combine-2/bearing")])}/debrief")
+    expect noise_in(inspected, "combine-2/bearing").knock_on is none
   })
 }
 
