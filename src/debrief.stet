@@ -15,12 +15,15 @@ pub data Debrief { saved: Kg, plans: List<DayPlan>, breakdown_cost: Cost, noises
 // What really became of a noise. `life_left` is none if it was harmless.
 pub type Fate =
   | inspected(day: Day, life_left: Size?)
-  | broke_down(day: Day, cost: Cost)
+  | broke_down(day: Day, cost: Cost, knock_on: List<KnockOn>)
   | left(life_left: Size?)
+
+// Another part, whose breakdown took a different number of working minutes in a cost's replay.
+pub data KnockOn { part: Part, working_minutes: Size, replay_minutes: Size }
 
 pub fn Fate.was_worn(self) -> Bool {
   match self {
-    :broke_down(_, _) => true
+    :broke_down(_, _, _) => true
     :inspected(_, life_left) | :left(life_left) => life_left is not none
   }
 }
@@ -154,7 +157,11 @@ fn History.lesson(self, part: Part, since: Day) -> Lesson {
 fn History.fate_of(self, part: Part) -> Fate {
   if @breakdowns.get(part) is some((day, breakdown)) {
     minutes = working_minutes(breakdown, @evenings[0].forecast[day - 1])
-    return :broke_down(day, Cost { working_minutes: minutes, kg: @gain_by_sparing([part], day) })
+    return :broke_down(
+      day,
+      Cost { working_minutes: minutes, kg: @gain_by_sparing([part], day) },
+      [],
+    )
   }
 
   match @plans.find_where(plan => plan.inspections.has(part)) {

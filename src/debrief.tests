@@ -4,6 +4,7 @@ import random
 import ./coop { Terms, set_timing }
 import ./field { FarmCount }
 import ./harvest { Timing }
+import ./parts { PartKind }
 import ./report { Report }
 import ./season { Order, prolong_in_season, sensible_orders }
 import ./workshop { shows }
@@ -49,6 +50,25 @@ fn minutes_to_break(season: Season, part: Part) -> Size? {
   none
 }
 
+fn Played.minutes_lost_to(self, part: Part) -> Int {
+  @reports.sum(report => report.cost_by_part.get(part)?.working_minutes else 0)
+}
+
+fn model_knock_on(real: Played, spared: Played, priced: Part) -> List<KnockOn> {
+  var moved = List<KnockOn>()
+  for machine in real.evenings[0].harvest.machines() {
+    for kind in PartKind.all {
+      part = Part { machine, kind }
+      (was, would_be) = (real.minutes_lost_to(part), spared.minutes_lost_to(part))
+      if part != priced and was != would_be {
+        moved.push(KnockOn { part, working_minutes: was, replay_minutes: would_be })
+      }
+    }
+  }
+
+  moved
+}
+
 fn model_fate(terms: Terms, orders: [Orders], real: Played, part: Part) -> Fate {
   for at, report in real.reports {
     if report.inspections.any(each => each.part == part) {
@@ -56,8 +76,9 @@ fn model_fate(terms: Terms, orders: [Orders], real: Played, part: Part) -> Fate 
     }
 
     if report.cost_by_part.get(part) is some(daily) {
-      kg = play(terms, orders, never_failing: [part]).saved() - real.saved()
-      return :broke_down(at + 1, Cost { working_minutes: daily.working_minutes, kg })
+      spared = play(terms, orders, never_failing: [part])
+      cost = Cost { working_minutes: daily.working_minutes, kg: spared.saved() - real.saved() }
+      return :broke_down(at + 1, cost, model_knock_on(real, spared, part))
     }
   }
 
@@ -183,7 +204,7 @@ test "every lesson of the largest co-op agrees with the model, whatever became o
     and noises.any(each => each.fate is :inspected(_, none))
   expect noises.any(each => each.fate is :left(some(_)))
     and noises.any(each => each.fate is :left(none))
-  expect noises.any(each => each.fate is :broke_down(_, _))
+  expect noises.any(each => each.fate is :broke_down(_, _, [_, ..]))
   expect noises.any(each => each.part.machine is :dryer)
 }
 
@@ -197,7 +218,7 @@ fn tons_in_seasons(timing: Timing) -> List<Int> {
     daily_costs += coop.season.breakdown_cost.kg
     costs += debrief.breakdown_cost.kg
     for lesson in debrief.noises {
-      if lesson.fate is :broke_down(_, cost) { costs += cost.kg }
+      if lesson.fate is :broke_down(_, cost, _) { costs += cost.kg }
       replays += lesson.saved_if_left + lesson.choices.sum(choice => choice.saved)
     }
   }

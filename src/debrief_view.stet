@@ -1,7 +1,7 @@
 // A season's debrief, as players are sent it.
 import json { Json }
 import ./coop { Coop }
-import ./debrief { Debrief, Fate, Lesson }
+import ./debrief { Debrief, Fate, KnockOn, Lesson }
 import ./field { Field }
 import ./grain { Tons, tons }
 import ./report_view { Finding }
@@ -60,6 +60,7 @@ pub data NoiseView {
   day: Int? = none,
   life_left_minutes: Int? = none,
   cost: CostView? = none,
+  knock_on: List<KnockOnView>? = none,
   saved_if_left_tons: Tons,
   fails_if_left: Bool,
   choices: List<ChoiceView>,
@@ -67,11 +68,26 @@ pub data NoiseView {
 }
 
 pub data ChoiceView { inspect_on: Int, saved_tons: Tons }
+pub data KnockOnView { machine: Text, part: Text, working_minutes: Int, replay_minutes: Int }
+
+spec fn KnockOnView.shows(self, other: KnockOn) -> Bool {
+  is_named(other.part, @machine, @part)
+    and @working_minutes == other.working_minutes
+    and @replay_minutes == other.replay_minutes
+}
+
+fn KnockOnView.of(other: KnockOn) -> KnockOnView {
+  claim result.shows(other)
+
+  KnockOn { part, working_minutes, replay_minutes } = other
+  KnockOnView { machine: part.machine.label(), part: part.kind.name, working_minutes, replay_minutes }
+}
 
 spec fn NoiseView.shows(self, lesson: Lesson) -> Bool {
   is_named(lesson.part, @machine, @part)
     and @since_day == lesson.since
     and @shows_fate(lesson.fate)
+    and (@knock_on is not none) == (@outcome is :broke_down)
     and (@found is :worn) == (@outcome is :broke_down or @life_left_minutes is not none)
     and @saved_if_left_tons.units == lesson.saved_if_left
     and @fails_if_left == lesson.fails_if_left
@@ -87,11 +103,14 @@ spec fn NoiseView.shows_fate(self, fate: Fate) -> Bool {
   match fate {
     :inspected(day, life) =>
       @outcome is :inspected and @day == day and @life_left_minutes == life and @cost is none
-    :broke_down(day, cost) => @outcome is :broke_down
+    :broke_down(day, cost, knock_on) => @outcome is :broke_down
       and @day == day
       and @life_left_minutes is none
       and @cost is some(shown)
       and shown.shows(cost)
+      and @knock_on is some(listed)
+      and listed.size == knock_on.size
+      and every at, other in knock_on { listed[at].shows(other) }
     :left(life) =>
       @outcome is :left and @day is none and @life_left_minutes == life and @cost is none
   }
@@ -117,11 +136,12 @@ fn NoiseView.of(lesson: Lesson) -> NoiseView {
 
   match lesson.fate {
     :inspected(day, life) => NoiseView { ..view, outcome: :inspected, day, life_left_minutes: life }
-    :broke_down(day, cost) => NoiseView {
+    :broke_down(day, cost, knock_on) => NoiseView {
       ..view,
       outcome: :broke_down,
       day,
       cost: CostView.of(cost),
+      knock_on: knock_on.map(other => KnockOnView.of(other)),
     }
     :left(life) => NoiseView { ..view, life_left_minutes: life }
   }
