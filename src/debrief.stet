@@ -5,9 +5,8 @@ import ./grain { Kg }
 import ./parts { Part, all_parts }
 import ./replay { Replay }
 import ./report { Cost }
-import ./season { DayPlan, Season, working_minutes }
+import ./season { DayPlan, Season }
 import ./weather { Day, season_days }
-import ./workshop { Breakdown }
 
 // Its costs run to the rain, where a report's only cover its own day.
 pub data Debrief { saved: Kg, plans: List<DayPlan>, breakdown_cost: Cost, noises: List<Lesson> }
@@ -86,7 +85,7 @@ pub fn Debrief.of(coop: Coop) -> Debrief {
     }
   }
 
-  kg = history.gain_by_sparing(all_parts(season.harvest.machines()), 1)
+  kg = history.sparing(all_parts(season.harvest.machines()), 1).saved() - history.real().saved()
   Debrief {
     saved: season.harvest.yard.stored,
     plans: season.plans,
@@ -97,31 +96,29 @@ pub fn Debrief.of(coop: Coop) -> Debrief {
 
 // The season as it was really played. A replay is the same until its one change matters, so it
 // starts from that day's `evenings[day - 1]`.
-data History {
-  plans: List<DayPlan>,
-  evenings: List<Replay>,
-  breakdowns: Map<Part, (Day, Breakdown)>,
-}
+data History { plans: List<DayPlan>, evenings: List<Replay> }
 
 fn History.of(coop: Coop) -> History {
   plans = coop.season.plans
   var replay = Replay.of(Season(coop.terms.farms, coop.terms.seed, coop.season.harvest.timing))
-  var evenings: List<Replay> = [replay], breakdowns = Map<Part, (Day, Breakdown)>()
-  for at, plan in plans {
-    for breakdown in replay.run_day(plan) { breakdowns[breakdown.part] = (at + 1, breakdown) }
+  var evenings: List<Replay> = [replay]
+  for plan in plans {
+    replay.run_day(plan)
     evenings.push(replay)
   }
 
   // This would take a change to the game's rules since the season began.
   if replay.harvest != coop.season.harvest { panic("a season's plans replay as it was played") }
-  History { plans, evenings, breakdowns }
+  History { plans, evenings }
 }
 
-// How much more would have been saved if these parts had never failed, from this day on.
-fn History.gain_by_sparing(self, parts: [Part], from: Day) -> Int {
+fn History.real(self) -> read Replay { @evenings[season_days] }
+
+// How the season would have ended if these parts had never failed, from this day on.
+fn History.sparing(self, parts: [Part], from: Day) -> Replay {
   var replay = copy @evenings[from - 1]
   replay.spare(parts)
-  replay.saved_by_rain(@plans) - @evenings[season_days].harvest.yard.stored
+  replay.run_to_rain(@plans)
 }
 
 fn History.lesson(self, part: Part, since: Day) -> Lesson {
@@ -131,41 +128,49 @@ fn History.lesson(self, part: Part, since: Day) -> Lesson {
   })
 
   // Each choice is the same as leaving the part until its day comes, so it branches off there.
-  var left = copy @evenings[since], choices = List<Choice>(), fails_if_left = false
+  var left = copy @evenings[since], choices = List<Choice>()
   for at in since..season_days {
     var plan = copy @plans[at]
     plan.inspections.push_unique(part)
     if left.would_inspect(part, plan) {
       var tried = copy left
-      _ = tried.run_day(plan)
-      choices.push(Choice { day: at + 1, saved: tried.saved_by_rain(left_alone) })
+      tried.run_day(plan)
+      choices.push(Choice { day: at + 1, saved: tried.run_to_rain(left_alone).saved() })
     }
 
-    if left.run_day(left_alone[at]).any(each => each.part == part) { fails_if_left = true }
+    left.run_day(left_alone[at])
   }
 
   Lesson {
     part,
     since,
     fate: @fate_of(part),
-    saved_if_left: left.harvest.yard.stored,
-    fails_if_left,
+    saved_if_left: left.saved(),
+    fails_if_left: left.breakdowns.has(part),
     choices,
   }
 }
 
 fn History.fate_of(self, part: Part) -> Fate {
-  if @breakdowns.get(part) is some((day, breakdown)) {
-    minutes = working_minutes(breakdown, @evenings[0].forecast[day - 1])
-    return :broke_down(
-      day,
-      Cost { working_minutes: minutes, kg: @gain_by_sparing([part], day) },
-      [],
-    )
+  real = @real()
+  if real.breakdowns.get(part) is some((day, _)) {
+    spared = @sparing([part], day)
+    cost = Cost { working_minutes: real.minutes_lost_to(part), kg: spared.saved() - real.saved() }
+    return :broke_down(day, cost, knock_ons(part, real, spared))
   }
 
   match @plans.find_where(plan => plan.inspections.has(part)) {
     some(at) => :inspected(at + 1, @evenings[at].workshop.life_left(part))
-    none => :left(@evenings[season_days].workshop.life_left(part))
+    none => :left(real.workshop.life_left(part))
   }
+}
+
+fn knock_ons(priced: Part, real: Replay, spared: Replay) -> List<KnockOn> {
+  all_parts(real.harvest.machines())
+    .map(part => KnockOn {
+      part,
+      working_minutes: real.minutes_lost_to(part),
+      replay_minutes: spared.minutes_lost_to(part),
+    })
+    .filter(other => other.part != priced and other.working_minutes != other.replay_minutes)
 }

@@ -80,7 +80,12 @@ fn KnockOnView.of(other: KnockOn) -> KnockOnView {
   claim result.shows(other)
 
   KnockOn { part, working_minutes, replay_minutes } = other
-  KnockOnView { machine: part.machine.label(), part: part.kind.name, working_minutes, replay_minutes }
+  KnockOnView {
+    machine: part.machine.label(),
+    part: part.kind.name,
+    working_minutes,
+    replay_minutes,
+  }
 }
 
 spec fn NoiseView.shows(self, lesson: Lesson) -> Bool {

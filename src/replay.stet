@@ -3,8 +3,8 @@
 import ./grain { Kg }
 import ./harvest { Harvest }
 import ./parts { Part }
-import ./season { DayPlan, Season, work_day }
-import ./weather { Weather, season_days }
+import ./season { DayPlan, Season, work_day, working_minutes }
+import ./weather { Day, Weather, season_days }
 import ./workshop { Breakdown, Workshop }
 
 // A season as it stands on some evening. A copy goes its own way from there.
@@ -13,6 +13,9 @@ pub type Replay {
   pub readonly days_run: Size,
   pub readonly harvest: Harvest,
   pub readonly workshop: Workshop,
+
+  // Those of the days that it has replayed. A part fails at most once.
+  pub readonly breakdowns: Map<Part, (Day, Breakdown)> = Map(),
 }
 
 pub fn Replay.of(season: Season) -> Replay {
@@ -23,13 +26,13 @@ pub fn Replay.of(season: Season) -> Replay {
 // From now on these parts never fail.
 pub fn Replay.spare(edit self, parts: [Part]) { @workshop.outlast_season(parts) }
 
-pub fn Replay.run_day(edit self, plan: DayPlan) -> List<Breakdown> {
+pub fn Replay.run_day(edit self, plan: DayPlan) {
   for (machine, route) in plan.routes {
     @harvest.assign(machine, route) catch _ { panic("a plan's routes were accepted before") }
   }
 
   book_all(edit @workshop, plan.inspections)
-  @work()
+  for breakdown in @work() { @breakdowns[breakdown.part] = (@days_run, breakdown) }
 }
 
 fn Replay.work(edit self) -> List<Breakdown> {
@@ -58,12 +61,20 @@ fn book_all(edit workshop: Workshop, parts: [Part]) {
 }
 
 // Runs the days that are left. `plans` has one for each day of the season.
-pub fn Replay.saved_by_rain(take self, plans: [DayPlan]) -> Kg {
+pub fn Replay.run_to_rain(take self, plans: [DayPlan]) -> Replay {
   require plans.size == season_days
 
   var replay = self
-  while replay.days_run < season_days { _ = replay.run_day(plans[replay.days_run]) }
-  replay.harvest.yard.stored
+  while replay.days_run < season_days { replay.run_day(plans[replay.days_run]) }
+  replay
+}
+
+pub fn Replay.saved(self) -> Kg { @harvest.yard.stored }
+
+// The working minutes that this part's breakdown took, or 0 if it hasn't failed.
+pub fn Replay.minutes_lost_to(self, part: Part) -> Size {
+  (day, breakdown) = @breakdowns.get(part) else return 0
+  working_minutes(breakdown, @forecast[day - 1])
 }
 
 // With the same orders standing, a replay's day leaves every field, machine and part just as a real

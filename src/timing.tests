@@ -80,6 +80,7 @@ test "an older co-op keeps its timing, its tons and its debrief, however far it 
       at => debrief.json_at("noises.{at}.fails_if_left"),
     ) == ["false", "true", "false", "true", "true", "false"]
     expect not debrief.json_at("noises.0").contains("best_day")  // It had one before the upgrade.
+    expect debrief.json_at("noises.1").contains("knock_on")
 
     for coop in coops[..2] { play_the_move(ann, coop) }
     for _ in 0..2 {

@@ -107,6 +107,10 @@ def check_debrief(token, debrief, reports):
     assert debrief["saved_tons"] == reports[-1]["grain"]["saved_tons"]
     assert parts(debrief["noises"]) == parts(noise for each in reports[:5] for noise in each["symptoms"])
 
+    lost = {(b["machine"], b["part"]): b["cost"]["working_minutes"] for each in reports for b in each["breakdowns"]}
+    others = [other for noise in debrief["noises"] for other in noise.get("knock_on", [])]
+    assert others and all(other["working_minutes"] == lost.get((other["machine"], other["part"]), 0) for other in others)
+
     noise = next(each for each in debrief["noises"] if each["outcome"] == "broke_down" and "best_day" in each)
     twin = new_coop(token, 3)
     for real in debrief["plans"]:
