@@ -1,7 +1,8 @@
 # Notes
 
 ## Open questions about the spec
-- Should an earlier day's report show a co-op's new name? The ticket on renaming doesn't say, and rule 4 says that a report never changes. So each report keeps the name that the co-op had when its day ran, even one with a typo.
+- Has a part "lasted until the rain" if it fails on day 6 after the rain has started? Carts and the dryer save grain until the next morning, and `fails_if_left` is true of any breakdown in its replay. So such a part counts as failing, and may have a best day.
+- Should a cart that's in a field leave in the very minute that one combine finishes a field and sends another on? It leaves in the next, since whether the field gets finished can depend on that cart's staying to unload. A cart that's empty in the yard counts the combine at once, so rule 15 holds.
 
 ## Rules that must always hold
 1. A combine stops whenever its tank is full and no cart is beside it.
@@ -31,7 +32,7 @@
 - The secrets needn't hold against someone who picks the `seed`, or searches for it from the forecast.
 - A spare cart doesn't move on down its list. Three carts with the same list all serve its first working field.
 - In the minute that a combine with grain sets off, it counts for both fields, and a cart serves whichever it lists first. So a cart that lists the new field first leaves without that last unloading.
-- Of two combines in a field, the later-numbered one sets off in the very minute that the other finishes it. A cart that's empty in the yard counts it at once. One that's in a field has already spent that minute there, and counts it in the next.
+- Of two combines in a field, the later-numbered one sets off in the very minute that the other finishes it.
 - A combine with an empty tank doesn't draw carts to a field that it won't cut, even while it's still driving there.
 - A day runs from 08:00 to 08:00. Carts and the dryer work on through the night, and a timeline ends when cutting does.
 - If the last field on a combine's list is finished while it's driving there, it still arrives, and waits there for a cart.
@@ -41,7 +42,7 @@
 - There are two combines and three carts for two or three farms, three and five for four farms, and four and six for more. The crop and the dryer grow with the combines.
 - One player can play alone, since every farm's fields are in the co-op whether or not someone has joined for it.
 - The first evening starts when the co-op is founded. Each later one is counted from when the last day ran, so an outage runs at most one day unplanned.
-- A newcomer may join at any time while a farm is free. The invitation changes whenever someone leaves, and the last to leave deletes the co-op and its reports.
+- A newcomer may join at any time while a farm is free. An invitation can be reused, and nobody can be removed. It changes whenever someone leaves, and the last to leave deletes the co-op and its reports.
 - A member is in at most 50 co-ops, finished ones included.
 - The first day has no breakdowns, since no report came before it. A part only wears while its machine works (a combine cutting, a cart on the road, or the dryer drying), and the life in the handbook counts from its symptom's first report.
 - The mechanic takes at most six inspections a day, in the order that they were booked. Repairs don't wait for the mechanic, and are all done by the next 08:00.
@@ -57,4 +58,4 @@
 - A replay is the whole season again, with the same luck and each day's plan as it stood when that day ran, but for one change. All the parts wear as they then would. A booking whose part has no symptom that evening is skipped, takes no time, and isn't one of the mechanic's six.
 - A debrief's costs run to the rain. They come from replays in which one part, or every part, never fails, though an inspection still replaces a worn one. Their minutes are the real season's.
 - A debrief has each noise that a report of days 1 to 5 listed. Its choices are the later days on which the part hadn't yet failed and the mechanic had room, so there may be none. The inspection goes last in the queue, except on the day that it really happened.
-- A noise's best day is the latest of the choices that save most, if that beats leaving it and its part `fails_if_left`. A breakdown on the night of day 6 counts as a failure, since grain can be saved until morning.
+- A noise's best day is the latest of the choices that save most, if that beats leaving it and its part `fails_if_left`.
