@@ -15,7 +15,7 @@
 8. Nothing that we're sent says whether a noise is harmless, or how long its part has left, until it fails or is inspected. Its loudness is the only hint. These secrets end with the season, in the debrief alone.
 9. A part only fails within the life that the handbook gives it.
 10. A new report only says `no_cart_sent` when no cart had that combine's field on its list, and only says `carts_elsewhere` when one did.
-11. A debrief's `saved_if_left_tons` and each of its choices are exactly what a co-op with our seed and those orders would save. So the choice that we really made shows what we really saved.
+11. A debrief's `saved_if_left_tons` and each of its choices are exactly what a co-op with our seed, our carts' timing and those orders would save. So the choice that we really made shows what we really saved.
 12. Reading a debrief changes nothing, and it's the same for every neighbor, every time.
 13. Only a neighbor can rename our co-op, and only to a name that a new co-op could have.
 14. Renaming never starts or delays a day, and never changes what we harvest.

@@ -1,5 +1,5 @@
 // A season is six days of harvest, and the rain comes on the last. All of its luck is drawn from
-// the seed at the start, so the same seed and the same orders always give the same season.
+// the seed at the start, so the same seed, timing and orders always give the same season.
 import random
 import server/store
 import ./field { FarmCount, draw_fields }
