@@ -1,9 +1,5 @@
 # Notes
 
-## Open questions about the spec
-- Has a part "lasted until the rain" if it fails on day 6 after the rain has started? Carts and the dryer save grain until the next morning, and `fails_if_left` is true of any breakdown in its replay. So such a part counts as failing, and may have a best day.
-- Should a cart that's in a field leave in the very minute that one combine finishes a field and sends another on? It leaves in the next, since whether the field gets finished can depend on that cart's staying to unload. A cart that's empty in the yard counts the combine at once, so rule 15 holds.
-
 ## Rules that must always hold
 1. A combine stops whenever its tank is full and no cart is beside it.
 2. Every kilogram of dry grain is accounted for, from field to store. None appears, and none goes missing.
@@ -21,7 +17,7 @@
 14. Renaming never starts or delays a day, and never changes what we harvest.
 15. In a new co-op, until cutting ends, no cart sets off for a later field on its list while a working combine heads for an earlier one.
 16. An upgrade never changes the tons in our reports or our debrief, or takes our debrief away.
-17. A debrief never advises inspecting a part that would have lasted until the rain.
+17. A debrief never advises inspecting a part that would have lasted to the season's end, at 08:00 after day 6.
 
 ## Other rules that a player would notice
 - An evening ends when every neighbor is ready, or when the co-op's own time limit is up, so one absent player can't stall the rest.
@@ -32,7 +28,7 @@
 - The secrets needn't hold against someone who picks the `seed`, or searches for it from the forecast.
 - A spare cart doesn't move on down its list. Three carts with the same list all serve its first working field.
 - In the minute that a combine with grain sets off, it counts for both fields, and a cart serves whichever it lists first. So a cart that lists the new field first leaves without that last unloading.
-- Of two combines in a field, the later-numbered one sets off in the very minute that the other finishes it.
+- Of two combines in a field, the later-numbered one sets off in the very minute that the other finishes it. A cart that's empty in the yard counts it at once, and one that's in a field reacts a minute later.
 - A combine with an empty tank doesn't draw carts to a field that it won't cut, even while it's still driving there.
 - A day runs from 08:00 to 08:00. Carts and the dryer work on through the night, and a timeline ends when cutting does.
 - If the last field on a combine's list is finished while it's driving there, it still arrives, and waits there for a cart.
