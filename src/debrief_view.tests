@@ -220,6 +220,23 @@ test "a part that would have failed keeps its best day, whether or not it was in
   })
 }
 
+test "a dryer that fails in the rain hasn't lasted, and has a best day" {
+  with_server(() => {
+    ann = sign_up("ann")
+    coop = all_six_coop(ann, 108)
+    report = ann.get("{coop}/days/6/report")
+    expect report.text_at("weather.rain_starts") == "15:15"
+    expect report.json_at("breakdowns")
+      .contains(`{"machine":"dryer","part":"fan","from":"21:05","to":"08:00",`)
+
+    debrief = ann.get("{coop}/debrief")
+    expect debrief.json_at("saved_tons") == "1432.001"
+    fan = noise_in(debrief, "dryer/fan")
+    expect fan.story().ends_with("broke_down on 6, cost 74.350 in 655")
+    expect fan.fails_if_left and fan.best_day == 5
+  })
+}
+
 test "a cost that's mostly another breakdown's changed timing names that breakdown" {
   with_server(() => {
     ann = sign_up("ann")
@@ -264,6 +281,16 @@ test "knock-ons are in the order of machines and then parts, and only a breakdow
   })
 }
 
+test "a knock-on may name a part that isn't among the noises" {
+  with_server(() => {
+    ann = sign_up("ann")
+    debrief = ann.get("{all_six_coop(ann, 2)}/debrief")
+    expect noise_in(debrief, "cart-2/hub").knock_ons()
+      == "combine-1 chain 300 to 3, combine-2 bearing 337 to 352, cart-2 hose 0 to 1"
+    expect not noises_in(debrief).any(noise => noise.machine == "cart-2" and noise.part == "hose")
+  })
+}
+
 test "a real inspection keeps its place in the queue, and a full morning has room for no other" {
   with_server(() => {
     queue: [Str] = [
@@ -287,6 +314,27 @@ test "a real inspection keeps its place in the queue, and a full morning has roo
     expect bearing.advice() == "2: 1535.813, 3: 1516.785, 4: 1486.556, best 2"
     expect noise_in(debrief, "cart-2/hose").choices.map(choice => choice.inspect_on) == [2, 4, 5, 6]
     expect noise_in(debrief, "cart-2/hub").advice() == "4: 1506.423, 5: 1516.720"
+  })
+}
+
+test "the mechanic refuses a seventh booking, and one that's repeated changes nothing" {
+  with_server(() => {
+    ann = sign_up("ann")
+    coop = usual_coop(ann)
+    play(ann, coop, 2)
+    report = ann.get("{coop}/days/2/report")
+    expect report.int_at("symptoms.size") == 9
+    bookings = List.filled_by(7, at => {
+      (machine, part) =
+        (report.text_at("symptoms.{at}.machine"), report.text_at("symptoms.{at}.part"))
+      "{coop}/days/3/inspections/{machine}/{part}"
+    })
+
+    for booking in bookings[..6] { expect ann.put(booking, "").status() == 200 }
+    revision = ann.get(coop).int_at("revision")
+    expect refusal(ann.put(bookings[6], "")) == "409 mechanic_busy"
+    again = ann.put(bookings[0], "")
+    expect again.status() == 200 and again.int_at("revision") == revision
   })
 }
 

@@ -2,6 +2,7 @@
 import error
 import json
 import tasks
+import time
 import server/access_test { Customer }
 import server/http { Request, Response, SignedIn }
 import server/request_search
@@ -66,6 +67,55 @@ test "a co-op needs a name, and two to six farms" with scenarios {
     for body in [`{"name":""}`, `{"name":"V","farms":1}`, `{"name":"V","farms":7}`] {
       expect ann.post("/coops", body).status() == 400
     }
+  })
+}
+
+test "a co-op has three fields for each farm, and a fleet to match" with scenarios {
+  with_server(() => {
+    ann = sign_up("ann")
+    for (farms, combines, carts) in [(2, 2, 3), (3, 2, 3), (4, 3, 5), (5, 4, 6), (6, 4, 6)] {
+      coop = ann.get(found_coop(ann, farms))
+      expect coop.int_at("fields.size") == 3 * farms
+      expect List.filled_by(coop.int_at("machines.size"), at => coop.text_at("machines.{at}.name"))
+        == List.filled_by(combines, at => "combine-{at + 1}")
+          + List.filled_by(carts, at => "cart-{at + 1}")
+          + ["dryer"]
+    }
+  })
+}
+
+test "given only a name, a co-op has three farms and a day to plan" with scenarios {
+  with_server(() => {
+    ann = sign_up("ann")
+    before = Moment.from_ms(Clock.now().ms())  // The server's times are in whole milliseconds.
+    coop = ann.post("/coops", `{"name":"Valley"}`)
+    expect coop.int_at("fields.size") == 9
+    expect time.parse(coop.text_at("runs_at")) is some(due)
+      and before + 24h <= due <= Clock.now() + 24h
+  })
+}
+
+test "an evening is a minute to thirty days, and a seed has 32 bits" with scenarios {
+  with_server(() => {
+    ann = sign_up("ann")
+    for (field, least, most) in [("evening_minutes", 1, 43_200), ("seed", 0, 4_294_967_295)] {
+      statuses = [least - 1, least, most, most + 1].map(value => {
+        ann.post("/coops", json.object().put("name", "V").put(field, value).finish()).status()
+      })
+
+      expect statuses == [400, 201, 201, 400]
+    }
+  })
+}
+
+test "a member of 50 co-ops has to leave one to found another" with scenarios {
+  with_server(() => {
+    ann = sign_up("ann")
+    coops = List.filled_by(50, _ => found_coop(ann))
+    refused = found_named(ann, "Valley")
+    expect refused.status() == 409 and refused.text_at("error") == "too_many_coops"
+    expect ann.delete("{coops[0]}/neighbors/me").status() == 204
+    expect found_named(ann, "Valley").status() == 201
   })
 }
 
@@ -177,6 +227,18 @@ test "a neighbor joins by invitation, and sees nothing before joining or after l
     expect ann.post("{coop}/neighbors", old_invitation).status() == 404
     expect ann.get(coop).status() == 404 and ann.get("/coops").int_at("coops.size") == 0
     expect invite(bo, coop, sign_up("cy")).text_at("neighbors.1.farm") == "alder"
+  })
+}
+
+test "one invitation lets newcomers in until every farm is taken" with scenarios {
+  with_server(() => {
+    ann = sign_up("ann")
+    coop = found_coop(ann, farms: 3)
+    invitation = ann.get("{coop}/invitation").body
+    replies = ["bo", "cy", "di"].map(name => sign_up(name).post("{coop}/neighbors", invitation))
+    expect replies[0].json_at("neighbors.1") == `{"name":"bo","farm":"birch","is_ready":false}`
+    expect replies[1].json_at("neighbors.2") == `{"name":"cy","farm":"cedar","is_ready":false}`
+    expect replies[2].status() == 409 and replies[2].text_at("error") == "full"
   })
 }
 
@@ -391,6 +453,20 @@ test "anyone may read the handbook" with scenarios {
       and handbook.json_at("cut_tons_per_hour") == "18.000"
     expect handbook.text_at("parts.1.part") == "bearing"
       and handbook.int_at("parts.1.repair_minutes") == 540
+  })
+}
+
+test "logging out ends one session and no other, and logging in takes the password" with scenarios {
+  with_server(() => {
+    first = sign_up("ann")
+    coop = found_coop(first)
+    second = as_user("ann")
+      .with_login(anonymous().post("/login", `{"name":"ann","password":"ann password"}`))
+    expect first.post("/logout", "").status() == 204
+    expect first.get(coop).status() == 401 and second.get(coop).status() == 200
+
+    wrong = anonymous().post("/login", `{"name":"ann","password":"bo password"}`)
+    expect wrong.status() == 401 and wrong.text_at("error") == "bad_password"
   })
 }
 

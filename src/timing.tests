@@ -60,6 +60,23 @@ test "a cart follows its combine's move even while the dew keeps the other from 
   })
 }
 
+test "a cart that lists its combine's next field first leaves without the last unloading" {
+  (cart_fields, cutting_ends) =
+    each((`["alder-home","birch-home"]`, "14:29"), (`["birch-home","alder-home"]`, "14:28"))
+  with_server(() => {
+    ann = sign_up("ann")
+    coop = found_coop(ann, seed: 11)
+    assign(ann, coop, 1, "combine-1", `["alder-home","birch-home"]`)
+    assign(ann, coop, 1, "cart-1", cart_fields)
+    play(ann, coop, 2)
+    report = ann.get("{coop}/days/2/report")
+    expect timeline_of(report, "combine-1")
+      .join(", ")
+      .contains("until 13:05, moving until 13:35, cutting until {cutting_ends}")
+    expect report.json_at("saved_tons") == "178.560"
+  })
+}
+
 // The server saved this on 2027-01-09, while carts counted a combine a minute after it set off. Ann
 // founded three co-ops on seed 115, and played the move for no day, one day and all six. She goes
 // on with the session that's in the data.
