@@ -1,4 +1,4 @@
-import ./harvest { Timing }
+import ./demand { Timing }
 import ./season { set_season_secrets }
 import ./workshop { Secret }
 

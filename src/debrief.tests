@@ -3,7 +3,7 @@
 import random
 import ./coop { Terms, set_timing }
 import ./field { FarmCount }
-import ./harvest { Timing }
+import ./demand { Timing }
 import ./parts { PartKind }
 import ./report { Report }
 import ./season { Order, prolong_in_season, sensible_orders }

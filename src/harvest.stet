@@ -2,16 +2,13 @@
 import server/store
 import ./cart { Cart }
 import ./combine { Combine, cut_kg_per_minute, tank_kg }
+import ./demand { Demand, Timing }
 import ./field { Field }
 import ./grain { Kg }
 import ./machine { Activity, Machine, Stops }
 import ./parts { are_distinct }
 import ./weather { Minute, Weather }
 import ./yard { Yard }
-
-// When carts start to count a combine at its next field: in the minute that it sets off, or in the
-// one after. A season keeps the timing that it began with, so that it replays as it was played.
-pub type Timing = prompt | minute_late
 
 pub type Harvest {
   pub readonly crop: Kg,
@@ -148,17 +145,14 @@ pub fn Harvest.run_minute(edit self, now: Conditions) -> Work {
   if now.minute % 60 == 0 { @yard.heat() }
   if not now.stops.has(:dryer) and @yard.dry() { running.push(:dryer) }
 
-  new_fields = @new_fields(now)
-  var in_need = @fields_in_need(now, new_fields)
+  demand = Demand(self, now)
   free = @free_carts(now.stops)
-  @haul(free, in_need, now.stops)
+  @haul(free, demand.at_start, now.stops)
   @unload_combines(now.stops)
-  activities = @run_combines(now, new_fields)
+  activities = @run_combines(now, demand)
 
-  // Free carts go last, and look again. If one combine has just finished another's field, the other
-  // may have set off in this same minute, which nobody could know at its start.
-  if @is_prompt(now) and activities.has(:moving) { in_need = @fields_in_need(now, in_need) }
-  @send_out(free, in_need)
+  // Free carts go last, so that they can follow a combine that has just set off.
+  @send_out(free, demand.at_end(self, now, activities))
 
   for at, cart in @carts {
     invariant every machine in running { machine is not :combine(_) }
@@ -263,46 +257,6 @@ fn Harvest.carts_in_turn(self) -> List<Size> {
   List.filled_by(@carts.size, at => Size(at)).sorted_by(at => -@carts[at].minutes_waited)
 }
 
-// Whether carts count a combine at its next field in this minute, should it set off in it.
-fn Harvest.is_prompt(self, now: Conditions) -> Bool {
-  @timing is :prompt and now.minute < now.weather.cutting_ends
-}
-
-// The fields that combines are about to set off for, if carts already count them there.
-fn Harvest.new_fields(self, now: Conditions) -> List<Size> {
-  if not @is_prompt(now) { return [] }
-  var fields = List<Size>()
-  for at, combine in @combines {
-    next = combine.next_field(@fields) else continue
-    if combine.field != next and not now.stops.has(:combine(at)) { fields.push(next) }
-  }
-
-  fields
-}
-
-// Adds to `others` each field where a working combine can use a cart, or will when it arrives.
-fn Harvest.fields_in_need(self, now: Conditions, others: [Size]) -> List<Size> {
-  claim every at, combine in @combines {
-    if now.minute < now.weather.cutting_ends
-        and not now.stops.has(:combine(at))
-        and combine.is_on_course(@fields) {
-      every field in combine.route {
-        if combine.is_sent_to_cut(field, @fields) { result.has(field) }
-      }
-    }
-  }
-
-  var fields = copy others
-  for at, combine in @combines {
-    field = combine.field else continue
-    if now.stops.has(:combine(at)) { continue }
-    will_cut = now.minute < now.weather.cutting_ends and combine.next_field(@fields) == field
-    if will_cut or combine.tank.kg > 0 { fields.push(field) }
-  }
-
-  fields
-}
-
 // A cart is beside one combine in any minute. The fullest tank picks first.
 fn Harvest.unload_combines(edit self, stops: Stops) {
   claim every at, combine in old @combines {
@@ -335,7 +289,8 @@ fn Harvest.cart_for(self, combine: Combine, taken: [Size], stops: Stops) -> Size
     .max_by(at => @carts[at].load.kg)
 }
 
-fn Harvest.run_combines(edit self, now: Conditions, new_fields: [Size]) -> List<Activity> {
+// Gives each combine its minute, in order. A hold-up is named as things stand at that one's turn.
+fn Harvest.run_combines(edit self, now: Conditions, demand: Demand) -> List<Activity> {
   claim result.size == @combines.size and @carts == old @carts
   claim every at, combine in old @combines {
     if combine.is_full() {
@@ -365,19 +320,24 @@ fn Harvest.run_combines(edit self, now: Conditions, new_fields: [Size]) -> List<
   }
 
   var activities = List<Activity>()
-  for at in 0..@combines.size { activities.push(@run_combine(at, now, new_fields)) }
+  for at in 0..@combines.size {
+    activity = @run_combine(at, now) else @why_no_cart(at, demand.so_far(self, now), now.stops)
+    activities.push(activity)
+  }
+
   activities
 }
 
-fn Harvest.run_combine(edit self, at: Size, now: Conditions, new_fields: [Size]) -> Activity {
+// Returns none if only a full tank keeps the combine from cutting.
+fn Harvest.run_combine(edit self, at: Size, now: Conditions) -> Activity? {
   require at < @combines.size
   claim if (old @combines)[at].is_full() {
-    result is not :cutting and @combines[at].tank == (old @combines)[at].tank
+    result != :cutting and @combines[at].tank == (old @combines)[at].tank
   } else {
-    not result.is_waiting_for_cart()
+    result is some(activity) and not activity.is_waiting_for_cart()
   }
 
-  claim is_cut_by((old self).standing() - @standing(), if result is :cutting { 1 } else { 0 })
+  claim is_cut_by((old self).standing() - @standing(), if result == :cutting { 1 } else { 0 })
 
   match now.stops.cause(:combine(at)) {
     some(:inspection) => return :inspection
@@ -391,16 +351,16 @@ fn Harvest.run_combine(edit self, at: Size, now: Conditions, new_fields: [Size])
   if @combines[at].drive_to(field) { return :moving }
   if next is none { return :no_field }
   if not now.weather.is_fit_to_cut(now.minute) { return :dew }
-  if @combines[at].is_full() { return @why_no_cart(field, now, new_fields) }
+  if @combines[at].is_full() { return none }
   @combines[at].cut(edit @fields[field], now.weather, now.minute)
   :cutting
 }
 
 // Names what's furthest down the line, since mending that is what would free the combine.
-fn Harvest.why_no_cart(self, field: Size, now: Conditions, new_fields: [Size]) -> Activity {
+fn Harvest.why_no_cart(self, combine: Size, in_need: [Size], stops: Stops) -> Activity {
   claim result.is_waiting_for_cart()
 
-  in_need = @fields_in_need(now, new_fields)
+  field = @combines[combine].field else panic("a combine that waits for a cart is in a field")
   sent =
     List.filled_by(@carts.size, at => Size(at)).filter(at => @carts[at].target(in_need) == field)
   if sent.is_empty() {
@@ -408,8 +368,8 @@ fn Harvest.why_no_cart(self, field: Size, now: Conditions, new_fields: [Size]) -
   }
 
   if sent.any(at => @carts[at].is_queueing(@yard)) {
-    return if now.stops.has(:dryer) { :dryer_stopped } else { :dryer_full }
+    return if stops.has(:dryer) { :dryer_stopped } else { :dryer_full }
   }
 
-  if sent.any(at => now.stops.has(:cart(at))) { :cart_stopped } else { :carts_busy }
+  if sent.any(at => stops.has(:cart(at))) { :cart_stopped } else { :carts_busy }
 }

@@ -2,9 +2,10 @@
 // the seed at the start, so the same seed, timing and orders always give the same season.
 import random
 import server/store
+import ./demand { Timing }
 import ./field { FarmCount, draw_fields }
 import ./grain { Kg }
-import ./harvest { Conditions, Harvest, Timing, Work, is_cut_by }
+import ./harvest { Conditions, Harvest, Work, is_cut_by }
 import ./machine { Activity, Machine, StopCause, Stops }
 import ./parts { Part }
 import ./report { Account, Cost, Report }
