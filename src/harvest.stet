@@ -141,34 +141,19 @@ pub fn Harvest.run_minute(edit self, now: Conditions) -> Work {
 
   claim every machine in result.running { not now.stops.has(machine) }
 
-  var running = List<Machine>()
   if now.minute % 60 == 0 { @yard.heat() }
-  if not now.stops.has(:dryer) and @yard.dry() { running.push(:dryer) }
+  has_dried = not now.stops.has(:dryer) and @yard.dry()
 
   demand = Demand(self, now)
-  free = @free_carts(now.stops)
-  @haul(free, demand.at_start, now.stops)
+  (busy, free) = (@busy_carts(now.stops), @free_carts(now.stops))
+  @haul(busy, demand.at_start)
   @unload_combines(now.stops)
   activities = @run_combines(now, demand)
 
   // Free carts go last, so that they can follow a combine that has just set off.
-  @send_out(free, demand.at_end(self, now, activities))
+  @haul(free, demand.at_end(self, now, activities))
 
-  for at, cart in @carts {
-    invariant every machine in running { machine is not :combine(_) }
-
-    if cart.is_on_road() and not now.stops.has(:cart(at)) { running.push(:cart(at)) }
-  }
-
-  for at, activity in activities {
-    invariant every earlier in 0..at {
-      if activities[earlier] is :cutting { running.has(:combine(earlier)) }
-    }
-
-    if activity is :cutting { running.push(:combine(at)) }
-  }
-
-  Work { activities, running }
+  Work { activities, running: @running(has_dried, activities, now.stops) }
 }
 
 pub spec fn Harvest.standing(self) -> Int { @fields.sum(field => field.standing) }
@@ -200,8 +185,21 @@ spec fn Harvest.is_headed_for(self, field: Size, activities: [Activity]) -> Bool
   }
 }
 
+// The working carts that are out or have a load, in turn. The one that has waited longest gets the
+// room in the dryer's bin first.
+fn Harvest.busy_carts(self, stops: Stops) -> List<Size> {
+  claim are_distinct(result)
+  claim every at in result { at < @carts.size and not @carts[at].is_free() }
+
+  List
+    .filled_by(@carts.size, at => Size(at))
+    .filter(at => not @carts[at].is_free() and not stops.has(:cart(at)))
+    .sorted_by(at => -@carts[at].minutes_waited)
+}
+
 // The working carts that could set off in this minute.
 fn Harvest.free_carts(self, stops: Stops) -> List<Size> {
+  claim are_distinct(result)
   claim every at: Size {
     result.has(at) == (at < @carts.size and @carts[at].is_free() and not stops.has(:cart(at)))
   }
@@ -214,47 +212,37 @@ fn Harvest.free_carts(self, stops: Stops) -> List<Size> {
   free
 }
 
-// Gives each working cart its minute, except for those that are `free`.
-fn Harvest.haul(edit self, free: [Size], in_need: [Size], stops: Stops) {
+// Gives each of these carts its minute, in this order.
+fn Harvest.haul(edit self, turns: [Size], in_need: [Size]) {
+  proved require are_distinct(turns) and every at in turns { at < @carts.size }
   claim @combines == old @combines and @fields == old @fields
   claim @carts.map(cart => cart.route) == (old @carts).map(cart => cart.route)
   claim every at, cart in old @carts {
-    if free.has(at) { @carts[at] == cart }
+    if not turns.has(at) { @carts[at] == cart }
   }
 
-  for at in @carts_in_turn() {
-    if free.has(at) or stops.has(:cart(at)) { continue }
+  claim every at in turns {
+    if (old @carts)[at].is_free() { has_made_a_start(@carts[at], in_need) }
+  }
+
+  for turn, at in turns {
+    invariant every other, cart in old @carts {
+      if not turns[..turn].has(other) { @carts[other] == cart }
+    }
+
+    invariant every other in turns[..turn] {
+      if (old @carts)[other].is_free() { has_made_a_start(@carts[other], in_need) }
+    }
+
     @carts[at].haul(@carts[at].target(in_need), @fields, edit @yard)
   }
 }
 
-fn Harvest.send_out(edit self, free: [Size], in_need: [Size]) {
-  proved require every at, cart in @carts {
-    if free.has(at) { cart.is_free() }
+// After a free cart's turn, it hasn't yet reached a field, and has passed over none that's in need.
+spec fn has_made_a_start(cart: Cart, in_need: [Size]) -> Bool {
+  every field: Size { not cart.is_in(field) } and every position, field in cart.route {
+    if in_need.has(field) { cart.is_bound_no_later_than(position) }
   }
-
-  claim @combines == old @combines and @fields == old @fields
-  claim @carts.map(cart => cart.route) == (old @carts).map(cart => cart.route)
-  claim every at, cart in old @carts {
-    every field: Size { @carts[at].is_in(field) == cart.is_in(field) }
-  }
-
-  claim every at, cart in old @carts {
-    every position, field in cart.route {
-      if free.has(at) and in_need.has(field) { @carts[at].is_bound_no_later_than(position) }
-    }
-  }
-
-  for at in 0..@carts.size {
-    if free.has(at) {
-      @carts[at].haul(@carts[at].target(in_need), @fields, edit @yard)
-    }
-  }
-}
-
-// The cart that has waited longest gets the room in the dryer's bin first.
-fn Harvest.carts_in_turn(self) -> List<Size> {
-  List.filled_by(@carts.size, at => Size(at)).sorted_by(at => -@carts[at].minutes_waited)
 }
 
 // A cart is beside one combine in any minute. The fullest tank picks first.
@@ -372,4 +360,28 @@ fn Harvest.why_no_cart(self, combine: Size, in_need: [Size], stops: Stops) -> Ac
   }
 
   if sent.any(at => stops.has(:cart(at))) { :cart_stopped } else { :carts_busy }
+}
+
+// The machines that have worn their parts in this minute: the dryer if it had grain, each cart
+// that's on the road, and each combine that cut.
+fn Harvest.running(self, has_dried: Bool, activities: [Activity], stops: Stops) -> List<Machine> {
+  claim every machine: Machine {
+    result.has(machine) == match machine {
+      :dryer => has_dried
+      :cart(at) => at < @carts.size and @carts[at].is_on_road() and not stops.has(machine)
+      :combine(at) => at < activities.size and activities[at] is :cutting
+    }
+  }
+
+  var running = List<Machine>()
+  if has_dried { running.push(:dryer) }
+  for at, cart in @carts {
+    if cart.is_on_road() and not stops.has(:cart(at)) { running.push(:cart(at)) }
+  }
+
+  for at, activity in activities {
+    if activity is :cutting { running.push(:combine(at)) }
+  }
+
+  running
 }
