@@ -2,62 +2,39 @@
 import json { Json }
 import tasks
 import server/scenarios { Reply, TestClient, anonymous, as_user, day, kill, start, wait }
-import ./main { agree, found_coop, invite, sign_up, with_old_data, with_server }
+import ./helpers {
+  SentCost, SentTons, assign, found_coop, invite, play, refusal, sign_up, small_fleet,
+  with_old_data, with_server,
+}
 
 with scenarios
 
-const hills = `["alder-hill","birch-hill","birch-river"]`
-const homes = `["alder-home","birch-home","alder-river"]`
-
-const usual_lists: [(Str, Str)] = [
-  ("combine-1", hills),
-  ("combine-2", homes),
-  ("cart-1", hills),
-  ("cart-2", homes),
-  ("cart-3", hills),
-]
-
-pub fn assign(player: TestClient, coop: Str, on: Int, machine: Str, fields: Str) {
-  expect player.put("{coop}/days/{on}/machines/{machine}", "\{\"fields\":{fields}}").status() == 200
-}
+const hills: List<Text> = ["alder-hill", "birch-hill", "birch-river"]
+const homes: List<Text> = ["alder-home", "birch-home", "alder-river"]
 
 fn usual_coop(player: TestClient) -> Text {
   coop = found_coop(player)
-  for (machine, fields) in usual_lists { assign(player, coop, 1, machine, fields) }
+  assign(player, coop, ["combine-1", "cart-1", "cart-3"], hills)
+  assign(player, coop, ["combine-2", "cart-2"], homes)
   coop
 }
 
-// Plays the next few days. A booking is a day and a part, such as "cart-2/hose".
-pub fn play(player: TestClient, coop: Str, days: Int, bookings: [(Int, Str)] = []) {
-  for _ in 0..days {
-    next = player.get(coop).int_at("day")
-    for (on, part) in bookings {
-      if on == next {
-        expect player.put("{coop}/days/{on}/inspections/{part}", "").status() == 200
-      }
-    }
-
-    expect agree(player, coop).status() == 200
-    wait(2s)
-  }
-}
-
-fn debrief_after(player: TestClient, bookings: [(Int, Str)]) -> Reply {
+fn debrief_after(player: TestClient, bookings: [(Int, Text)]) -> Reply {
   coop = usual_coop(player)
   play(player, coop, 6, bookings)
   player.get("{coop}/debrief")
 }
 
 // Every machine gets all six fields, in the co-op's order.
-fn all_six_coop(player: TestClient, seed: Int, bookings: [(Int, Str)] = []) -> Text {
+fn all_six_coop(player: TestClient, seed: Int, bookings: [(Int, Text)] = []) -> Text {
   coop = found_coop(player, seed: seed)
-  fields = `["alder-home","alder-hill","alder-river","birch-home","birch-hill","birch-river"]`
-  for (machine, _) in usual_lists { assign(player, coop, 1, machine, fields) }
+  fields: List<Text> = [
+    "alder-home", "alder-hill", "alder-river", "birch-home", "birch-hill", "birch-river",
+  ]
+  assign(player, coop, small_fleet, fields)
   play(player, coop, 6, bookings)
   coop
 }
-
-fn refusal(reply: Reply) -> Text { "{reply.status()} {reply.text_at("error")}" }
 
 // These aren't the server's types, so a renamed or misplaced field is noticed.
 data SentNoise is Json {
@@ -70,15 +47,14 @@ data SentNoise is Json {
   life_left_minutes: Int?,
   cost: SentCost?,
   knock_on: List<SentKnockOn>?,
-  saved_if_left_tons: Tons,
+  saved_if_left_tons: SentTons,
   fails_if_left: Bool,
   choices: List<SentChoice>,
   best_day: Int?,
 }
 
 data SentKnockOn { machine: Text, part: Text, working_minutes: Int, replay_minutes: Int }
-data SentChoice { inspect_on: Int, saved_tons: Tons }
-data SentCost { working_minutes: Int, tons: Tons, tons_per_hour: Tons? }
+data SentChoice { inspect_on: Int, saved_tons: SentTons }
 
 fn noises_in(debrief: Reply) -> List<SentNoise> {
   json.decode_strict<List<SentNoise>>(debrief.json_at("noises"))
@@ -151,7 +127,11 @@ test "with no inspections, the debrief has what every breakdown had cost by the 
 
 test "the debrief shows which inspections paid" {
   with_server(() => {
-    bookings = [(2, "cart-2/hose"), (3, "combine-2/bearing"), (4, "combine-1/chain")]
+    bookings: List<(Int, Text)> = [
+      (2, "cart-2/hose"),
+      (3, "combine-2/bearing"),
+      (4, "combine-1/chain"),
+    ]
     debrief = debrief_after(sign_up("ann"), bookings)
     expect debrief.json_at("saved_tons") == "1579.302"
     expect debrief.json_at("breakdown_cost.tons") == "69.204"
@@ -293,7 +273,7 @@ test "a knock-on may name a part that isn't among the noises" {
 
 test "a real inspection keeps its place in the queue, and a full morning has room for no other" {
   with_server(() => {
-    queue: [Str] = [
+    queue: List<Text> = [
       "combine-2/bearing",
       "combine-1/bearing",
       "combine-2/chain",
@@ -343,7 +323,8 @@ test "the plans are as they stood when each day ran, even if nobody was ready" {
     ann = sign_up("ann")
     coop = usual_coop(ann)
     play(ann, coop, 3)
-    for fields in [`["birch-river"]`, homes] { assign(ann, coop, 4, "cart-3", fields) }
+    assign(ann, coop, ["cart-3"], ["birch-river"], on: 4)
+    assign(ann, coop, ["cart-3"], homes, on: 4)
     for method in ["PUT", "DELETE"] {
       expect ann.call(method, "{coop}/days/4/inspections/combine-1/chain", "").status() == 200
     }
@@ -356,10 +337,9 @@ test "the plans are as they stood when each day ran, even if nobody was ready" {
       expect debrief.int_at("plans.{at}.day") == at + 1
       expect debrief.json_at("plans.{at}.inspections") == "[]"
       expect debrief.int_at("plans.{at}.machines.size") == 5
-      for number, (name, first) in usual_lists {
-        fields = if name == "cart-3" and at >= 3 { homes } else { first }
+      for number, fields in [hills, homes, hills, homes, if at >= 3 { homes } else { hills }] {
         expect debrief.json_at("plans.{at}.machines.{number}")
-          == "\{\"name\":\"{name}\",\"fields\":{fields}}"
+          == json.object().put("name", small_fleet[number]).put("fields", fields).finish()
       }
     }
 
@@ -397,7 +377,7 @@ test "a debrief is only for neighbors, and only after the rain" {
       expect anonymous().get("{coop}/debrief").status() == 401
       if evening == 7 { break }
       expect refusal(ann.get("{coop}/debrief")) == "409 season_not_over"
-      play(ann, coop, 1)
+      play(ann, coop)
     }
 
     expect invite(ann, coop, outsider).status() == 201
@@ -439,7 +419,7 @@ test "a co-op from before plans were kept only has a debrief if it had run no da
     started = "/coops/{listed.text_at("coops.0.id")}"
     for _ in 2..=6 {
       expect refusal(ann.get("{started}/debrief")) == "409 season_not_over"
-      play(ann, started, 1)
+      play(ann, started)
     }
 
     expect refusal(ann.get("{started}/debrief")) == "409 no_debrief"

@@ -9,46 +9,13 @@ import server/request_search
 import server/two_worlds
 import server/verbs { Verbs }
 import ./coop { set_coop_secrets }
+import ./helpers {
+  agree, assign, day_soon, found_coop, home_fields, invite, play, refusal, sign_up, small_fleet,
+  with_old_data, with_server,
+}
 import ./workshop { Secret, lives_left }
 import server/scenarios {
-  Reply, TestClient, anonymous, as_user, day, kill, move_clock, power_loss, start, wait,
-}
-
-pub fn with_server(scenario: fn()) { scenarios.run(main, scenario) }
-
-pub fn sign_up(name: Str) -> TestClient {
-  as_user(name).with_login(anonymous().post("/join", "name={name}&password={name}+password", :form))
-}
-
-// Starts the server on a folder that an earlier build saved on 2027-01-09, later that same day.
-pub fn with_old_data(files: [(Str, [u8])], scenario: fn()) {
-  scenarios.run(main, autostart: false, settings: ["DATA=."], files: files, () => {
-    move_clock(day * -51)  // from March 1
-    start([])
-    scenario()
-  })
-}
-
-// Returns the path of a new co-op.
-pub fn found_coop(founder: TestClient, farms: Int = 2, seed: Int = 1) -> Text {
-  body = json.object().put("name", founder.name).put("farms", farms).put("seed", seed).finish()
-  "/coops/{founder.post("/coops", body).text_at("id")}"
-}
-
-pub fn invite(neighbor: TestClient, coop: Str, newcomer: TestClient) -> Reply {
-  newcomer.post("{coop}/neighbors", neighbor.get("{coop}/invitation").body)
-}
-
-// Agrees to the plan as it is now.
-pub fn agree(neighbor: TestClient, coop: Str) -> Reply {
-  seen = neighbor.get(coop)
-  body = json.object().put("revision", seen.int_at("revision")).finish()
-  neighbor.put("{coop}/days/{seen.int_at("day")}/ready", body)
-}
-
-pub fn day_soon(neighbor: TestClient, coop: Str) -> Int {
-  wait(2s)
-  neighbor.get(coop).int_at("day")
+  Reply, TestClient, anonymous, as_user, day, kill, power_loss, start, wait,
 }
 
 test "a co-op is started once for each idempotency key, even across a crash" with scenarios {
@@ -112,10 +79,9 @@ test "a member of 50 co-ops has to leave one to found another" with scenarios {
   with_server(() => {
     ann = sign_up("ann")
     coops = List.filled_by(50, _ => found_coop(ann))
-    refused = found_named(ann, "Valley")
-    expect refused.status() == 409 and refused.text_at("error") == "too_many_coops"
+    expect refusal(ann.post("/coops", `{"name":"Valley"}`)) == "409 too_many_coops"
     expect ann.delete("{coops[0]}/neighbors/me").status() == 204
-    expect found_named(ann, "Valley").status() == 201
+    expect ann.post("/coops", `{"name":"Valley"}`).status() == 201
   })
 }
 
@@ -202,7 +168,7 @@ test "each evening shows the weather that's still to come, and the next day's mo
     ann = sign_up("ann")
     coop = found_coop(ann)
     first = ann.get(coop)
-    expect agree(ann, coop).status() == 200 and day_soon(ann, coop) == 2
+    play(ann, coop)
     second = ann.get(coop)
     expect ann.get("{coop}/days/1/report").json_at("weather") == first.json_at("forecast.0")
     expect second.int_at("forecast.size") == 5
@@ -238,7 +204,7 @@ test "one invitation lets newcomers in until every farm is taken" with scenarios
     replies = ["bo", "cy", "di"].map(name => sign_up(name).post("{coop}/neighbors", invitation))
     expect replies[0].json_at("neighbors.1") == `{"name":"bo","farm":"birch","is_ready":false}`
     expect replies[1].json_at("neighbors.2") == `{"name":"cy","farm":"cedar","is_ready":false}`
-    expect replies[2].status() == 409 and replies[2].text_at("error") == "full"
+    expect refusal(replies[2]) == "409 full"
   })
 }
 
@@ -380,9 +346,9 @@ test "the report shows a combine stopped for want of a cart, and outlasts a powe
   with_server(() => {
     ann = sign_up("ann")
     coop = found_coop(ann)
-    _ = ann.put("{coop}/days/1/machines/combine-1", `{"fields":["birch-hill"]}`)
+    assign(ann, coop, ["combine-1"], ["birch-hill"])
     expect ann.get("{coop}/days/1/report").status() == 404
-    expect agree(ann, coop).status() == 200 and day_soon(ann, coop) == 2
+    play(ann, coop)
 
     report = ann.get("{coop}/days/1/report")
     expect report.json_at("fields") == `[{"name":"birch-hill","cut_tons":6.000}]`
@@ -405,14 +371,6 @@ test "the report shows a combine stopped for want of a cart, and outlasts a powe
   })
 }
 
-// Sends every combine and cart to the two home fields.
-pub fn send_everything(neighbor: TestClient, coop: Str) {
-  for name in ["combine-1", "combine-2", "cart-1", "cart-2", "cart-3"] {
-    fields = `{"fields":["alder-home","birch-home"]}`
-    expect neighbor.put("{coop}/days/1/machines/{name}", fields).status() == 200
-  }
-}
-
 // The path for booking the first part that has a symptom on the second evening.
 fn first_noise(neighbor: TestClient, coop: Str) -> Text {
   seen = neighbor.get(coop)
@@ -426,8 +384,8 @@ test "a noise can be inspected the morning after its report, which holds its mac
     coop = found_coop(ann)
     expect ann.put("{coop}/days/1/inspections/combine-1/belt", "").text_at("error") == "no_symptom"
     expect ann.put("{coop}/days/1/inspections/cart-1/belt", "").status() == 404
-    send_everything(ann, coop)
-    expect agree(ann, coop).status() == 200 and day_soon(ann, coop) == 2
+    assign(ann, coop, small_fleet, home_fields)
+    play(ann, coop)
     seen = ann.get(coop)
     expect seen.json_at("symptoms") == ann.get("{coop}/days/1/report").json_at("symptoms")
     expect seen.text_at("symptoms.0.machine") == "combine-2"
@@ -436,7 +394,7 @@ test "a noise can be inspected the morning after its report, which holds its mac
     expect ann.put(noise, "").int_at("inspections.size") == 1
     expect ann.delete(noise).int_at("inspections.size") == 0
     expect ann.put(noise, "").text_at("inspections.0.part") == seen.text_at("symptoms.0.part")
-    expect agree(ann, coop).status() == 200 and day_soon(ann, coop) == 3
+    play(ann, coop)
 
     report = ann.get("{coop}/days/2/report")
     expect report.text_at("combines.1.timeline.0.activity") == "inspection"
@@ -466,7 +424,7 @@ test "logging out ends one session and no other, and logging in takes the passwo
     expect first.get(coop).status() == 401 and second.get(coop).status() == 200
 
     wrong = anonymous().post("/login", `{"name":"ann","password":"bo password"}`)
-    expect wrong.status() == 401 and wrong.text_at("error") == "bad_password"
+    expect refusal(wrong) == "401 bad_password"
   })
 }
 
@@ -557,9 +515,9 @@ fn play_with_secret(edit worlds: two_worlds.Worlds, secret: Secret) {
   expect invite(umpire, coop, ann).status() == 201
   expect ann.delete("{coop}/neighbors/me").status() == 204
   expect invite(umpire, coop, ann).status() == 201
-  send_everything(ann, coop)
-  for neighbor in [ann, umpire] { expect agree(neighbor, coop).status() == 200 }
-  expect day_soon(ann, coop) == 2
+  assign(ann, coop, small_fleet, home_fields)
+  expect agree(umpire, coop).status() == 200
+  play(ann, coop)
 
   // She books and cancels every part, whether it's noisy, quietly wearing or sound.
   for machine in ["combine-1", "combine-2"] {
@@ -570,8 +528,8 @@ fn play_with_secret(edit worlds: two_worlds.Worlds, secret: Secret) {
     }
   }
 
-  for neighbor in [ann, umpire] { expect agree(neighbor, coop).status() == 200 }
-  expect day_soon(ann, coop) == 3
+  expect agree(umpire, coop).status() == 200
+  play(ann, coop)
   worlds.also_get(["{coop}/days/1/report", "{coop}/days/2/report"])
 }
 
@@ -591,11 +549,12 @@ fn set_up_customer(name: Str) -> Customer {
   (first, second, founder) = (sign_up(name), sign_up("{name}2"), sign_up("{name}3"))
   coop = found_coop(founder, farms: 4)
   for newcomer in [first, second] { expect invite(founder, coop, newcomer).status() == 201 }
-  send_everything(first, coop)
-  for neighbor in [first, second, founder] { expect agree(neighbor, coop).status() == 200 }
-  expect day_soon(first, coop) == 2
-  fields = `{"fields":["birch-hill","alder-hill"]}`
-  expect first.put("{coop}/days/2/machines/cart-1", fields).status() == 200
+  assign(first, coop, small_fleet, home_fields)
+
+  // Keep this order. The access test skips this route if the founder agrees before `first` does.
+  for neighbor in [first, second] { expect agree(neighbor, coop).status() == 200 }
+  play(founder, coop)
+  assign(first, coop, ["cart-1"], ["birch-hill", "alder-hill"], on: 2)
   noise = first_noise(first, coop)
   for method in ["PUT", "DELETE", "PUT"] { expect first.call(method, noise, "").status() == 200 }
   expect agree(first, coop).status() == 200
@@ -603,11 +562,7 @@ fn set_up_customer(name: Str) -> Customer {
   // Only a season that's over has a debrief. The access test can't recognize a leaked one, since it
   // has no names in it, so src/debrief_view.tests checks who may read it.
   finished = found_coop(first)
-  for _ in 1..=6 {
-    expect agree(first, finished).status() == 200
-    wait(2s)
-  }
-
+  play(first, finished, 6)
   expect first.get("{finished}/debrief").status() == 200
   Customer {
     people: [first, second],
@@ -648,7 +603,7 @@ test "a co-op that an earlier build saved keeps its name and its report, and pla
     expect first.json_at("combines.1.timeline.3")
       == `{"from":"10:35","to":"20:00","activity":"no_cart_sent"}`
 
-    expect agree(ann, coop).status() == 200 and day_soon(ann, coop) == 3
+    play(ann, coop)
     second = ann.get("{coop}/days/2/report")
     expect second.text_at("coop") == " " and second.json_at("saved_tons") == "182.038"
     expect second.json_at("combines.1.timeline.2")

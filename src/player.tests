@@ -1,15 +1,15 @@
 // Plays whole seasons over HTTP, and checks them with nothing but what a player is sent. The types
 // here aren't the server's, so a renamed or misplaced field is noticed.
 import json { Json }
-import server/scenarios { Reply, TestClient, anonymous, wait }
-import ./main { agree, found_coop, sign_up, with_server }
+import server/scenarios { TestClient, anonymous }
+import ./helpers {
+  SentCost, SentTimeline, SentTons, assign, found_coop, play, sign_up, timeline_of, with_server,
+}
 
 with scenarios
 
 // In the last three, a breakdown leaves grain in a cart overnight, which is rare.
 const seeds = [1, 2, 3, 21, 29, 33]
-
-type Tons = Decimal(3)
 
 data SentCoop is Json {
   fields: List<SentField>,
@@ -18,24 +18,24 @@ data SentCoop is Json {
   grain: SentGrain,
 }
 
-data SentField { name: Text, crop_tons: Tons, uncut_tons: Tons }
-data SentMachine { name: Text, holds_tons: Tons }
+data SentField { name: Text, crop_tons: SentTons, uncut_tons: SentTons }
+data SentMachine { name: Text, holds_tons: SentTons }
 
 data SentGrain {
-  crop_tons: Tons,
-  standing_tons: Tons,
-  in_tanks_tons: Tons,
-  in_carts_tons: Tons,
-  at_dryer_tons: Tons,
-  saved_tons: Tons,
-  spoiled_by_heat_tons: Tons,
-  spoiled_by_rain_tons: Tons,
+  crop_tons: SentTons,
+  standing_tons: SentTons,
+  in_tanks_tons: SentTons,
+  in_carts_tons: SentTons,
+  at_dryer_tons: SentTons,
+  saved_tons: SentTons,
+  spoiled_by_heat_tons: SentTons,
+  spoiled_by_rain_tons: SentTons,
 }
 
 data SentReport is Json {
-  cut_tons: Tons,
-  saved_tons: Tons,
-  spoiled_tons: Tons,
+  cut_tons: SentTons,
+  saved_tons: SentTons,
+  spoiled_tons: SentTons,
   grain: SentGrain,
   fields: List<SentCut>,
   combines: List<SentTimeline>,
@@ -47,12 +47,7 @@ data SentReport is Json {
 data SentSymptom { machine: Text, part: Text, since_day: Int }
 data SentInspection { machine: Text, part: Text, from: Text, to: Text, found: Text }
 data SentBreakdown { machine: Text, part: Text, from: Text, to: Text, cost: SentCost }
-data SentCost { working_minutes: Int, tons: Tons, tons_per_hour: Tons? }
-
-data SentTimeline { name: Text, minutes: Map<Text, Int>, timeline: List<SentSpan> }
-data SentSpan { from: Text, to: Text, activity: Text }
-
-data SentCut { name: Text, cut_tons: Tons }
+data SentCut { name: Text, cut_tons: SentTons }
 
 data SentHandbook is Json { parts: List<SentEntry> }
 
@@ -78,25 +73,18 @@ fn plan(player: TestClient, coop: Str) {
     first = at % combines * fields.size / combines
     var route = fields[first..] + fields[..first]
     if machine.name.starts_with("cart") { route.retain(field => field != "alder-river") }
-    body = json.object().put("fields", route).finish()
-    expect player.put("{coop}/days/1/machines/{machine.name}", body).status() == 200
+    assign(player, coop, [machine.name], route)
   }
 }
 
 fn play_season(player: TestClient, seed: Int, inspects: Bool) -> List<Played> {
-  terms = json.object().put("name", "Valley").put("farms", 4).put("seed", seed).finish()
-  coop = "/coops/{player.post("/coops", terms).text_at("id")}"
+  coop = found_coop(player, 4, seed)
   plan(player, coop)
   var days = List<Played>()
   for day in 1..=6 {
     before = json.decode<SentCoop>(player.get(coop).body)
-    for noise in before.symptoms.first_items(if inspects { 6 } else { 0 }) {
-      expect player.put("{coop}/days/{day}/inspections/{noise.machine}/{noise.part}", "").status()
-        == 200
-    }
-
-    expect agree(player, coop).status() == 200
-    wait(2s)
+    booked = before.symptoms.first_items(if inspects { 6 } else { 0 })
+    play(player, coop, bookings: booked.map(noise => (day, "{noise.machine}/{noise.part}")))
     report = json.decode<SentReport>(player.get("{coop}/days/{day}/report").body)
     days.push(Played { before, report, after: json.decode<SentCoop>(player.get(coop).body) })
   }
@@ -113,7 +101,7 @@ fn SentCoop.held_by(self, kind: Str) -> Int {
   @machines.filter(each => each.name.starts_with(kind)).sum(each => each.holds_tons.units)
 }
 
-fn SentGrain.spoiled(self) -> Tons { @spoiled_by_heat_tons + @spoiled_by_rain_tons }
+fn SentGrain.spoiled(self) -> SentTons { @spoiled_by_heat_tons + @spoiled_by_rain_tons }
 
 test "the fields and the machines hold what the account says, and each day carries on from the last" {
   with_server(() => {
@@ -128,7 +116,7 @@ test "the fields and the machines hold what the account says, and each day carri
       expect grain.crop_tons.units == after.fields.sum(field => field.crop_tons.units)
       for number, field in after.fields {
         cut = report.fields.first_where(each => each.name == field.name)?.cut_tons
-          else Tons.units(0)
+          else SentTons.units(0)
         expect field.uncut_tons == before.fields[number].uncut_tons - cut
       }
 
@@ -242,14 +230,8 @@ test "an hour of a lone combine's breakdown costs the 18 tons that it cuts in an
   with_server(() => {
     ann = sign_up("ann")
     coop = found_coop(ann)
-    for machine in ["combine-2", "cart-1", "cart-2", "cart-3"] {
-      _ = ann.put("{coop}/days/1/machines/{machine}", `{"fields":["alder-home","alder-hill"]}`)
-    }
-
-    for _ in 1..=3 {
-      expect agree(ann, coop).status() == 200
-      wait(2s)
-    }
+    assign(ann, coop, ["combine-2", "cart-1", "cart-2", "cart-3"], ["alder-home", "alder-hill"])
+    play(ann, coop, 3)
 
     // The repair takes nine hours, but the dew falls after 200 minutes of it.
     report = ann.get("{coop}/days/3/report")
@@ -320,42 +302,27 @@ test "an inspection finds a part worn if it fails for a team that plays the same
   })
 }
 
-const alder = `{"fields":["alder-home"]}`
-const birch = `{"fields":["birch-home"]}`
-const alder_first = `{"fields":["alder-home","birch-home"]}`
-const birch_first = `{"fields":["birch-home","alder-home"]}`
+const alder: List<Text> = ["alder-home"]
+const alder_first: List<Text> = ["alder-home", "birch-home"]
+const birch_first: List<Text> = ["birch-home", "alder-home"]
 
-// Returns a new co-op with combine-1 in alder-home, combine-2 in birch-home, and these carts'
-// lists.
-fn coop_with_carts(player: TestClient, carts: [Str]) -> Text {
+// Returns a co-op that has played a day with combine-1 in alder-home, combine-2 in birch-home, one
+// list for the first two carts and another for the third.
+fn after_a_day_at_home(player: TestClient, two_carts: [Text], third_cart: [Text]) -> Text {
   coop = found_coop(player)
-  machines = "{coop}/days/1/machines"
-  expect player.put("{machines}/combine-1", alder).status() == 200
-  expect player.put("{machines}/combine-2", birch).status() == 200
-  for at, fields in carts {
-    expect player.put("{machines}/cart-{at + 1}", fields).status() == 200
-  }
-
+  assign(player, coop, ["combine-1"], ["alder-home"])
+  assign(player, coop, ["combine-2"], ["birch-home"])
+  assign(player, coop, ["cart-1", "cart-2"], two_carts)
+  assign(player, coop, ["cart-3"], third_cart)
+  play(player, coop)
   coop
-}
-
-fn play_day(player: TestClient, coop: Str) -> Reply {
-  day = agree(player, coop).int_at("day")
-  wait(2s)
-  player.get("{coop}/days/{day}/report")
-}
-
-pub fn timeline_of(report: Reply, combine: Str) -> List<Text> {
-  sent = json.decode<SentReport>(report.body).combines.first_where(each => each.name == combine)
-    else panic("a report has every combine")
-  sent.timeline.map(span => "{span.activity} until {span.to}")
 }
 
 test "a combine whose carts are all serving an earlier field is told that they're elsewhere" {
   with_server(() => {
     ann = sign_up("ann")
-    coop = coop_with_carts(ann, [alder_first, alder_first, alder_first])
-    first = play_day(ann, coop)
+    coop = after_a_day_at_home(ann, alder_first, alder_first)
+    first = ann.get("{coop}/days/1/report")
     expect timeline_of(first, "combine-2") == [
       "moving until 08:30",
       "dew until 10:15",
@@ -366,7 +333,8 @@ test "a combine whose carts are all serving an earlier field is told that they'r
       == `{"moving":30,"dew":105,"cutting":20,"carts_elsewhere":565}`
     expect first.json_at("cut_tons") == "181.500" and first.json_at("saved_tons") == "181.424"
 
-    second = play_day(ann, coop)
+    play(ann, coop)
+    second = ann.get("{coop}/days/2/report")
     expect timeline_of(second, "combine-2") == [
       "dew until 09:45",
       "cutting until 10:05",
@@ -377,7 +345,7 @@ test "a combine whose carts are all serving an earlier field is told that they'r
     expect second.json_at("saved_tons") == "182.038"
 
     // It's the same if just one cart lists the field.
-    one_lists_it = play_day(ann, coop_with_carts(ann, [alder, alder, alder_first]))
+    one_lists_it = ann.get("{after_a_day_at_home(ann, alder, alder_first)}/days/1/report")
     for key in ["combines", "cut_tons", "saved_tons"] {
       expect one_lists_it.json_at(key) == first.json_at(key)
     }
@@ -387,7 +355,7 @@ test "a combine whose carts are all serving an earlier field is told that they'r
 test "a combine whose field is on no cart's list is told that no cart was sent" {
   with_server(() => {
     ann = sign_up("ann")
-    report = play_day(ann, coop_with_carts(ann, [alder, alder, alder]))
+    report = ann.get("{after_a_day_at_home(ann, alder, alder)}/days/1/report")
     expect timeline_of(report, "combine-2")[2..]
       == ["cutting until 10:35", "no_cart_sent until 20:00"]
     expect report.json_at("saved_tons") == "175.429"
@@ -397,7 +365,7 @@ test "a combine whose field is on no cart's list is told that no cart was sent" 
 test "putting its field first on one cart's list gets a combine going again" {
   with_server(() => {
     ann = sign_up("ann")
-    report = play_day(ann, coop_with_carts(ann, [alder_first, alder_first, birch_first]))
+    report = ann.get("{after_a_day_at_home(ann, alder_first, birch_first)}/days/1/report")
     expect not report.contains("carts_elsewhere") and not report.contains("no_cart_sent")
     expect report.int_at("combines.1.minutes.cutting") == 356
     expect report.json_at("saved_tons") == "249.787"

@@ -2,10 +2,11 @@
 import json
 import tasks
 import server/scenarios { Reply, TestClient, anonymous, as_user, kill, start, wait }
-import ./main {
-  agree, day_soon, found_coop, found_named, invite, is_name_refusal, old_data, old_session,
-  send_everything, sign_up, with_old_data, with_server,
+import ./helpers {
+  agree, assign, day_soon, found_coop, home_fields, invite, play, sign_up, small_fleet,
+  with_old_data, with_server,
 }
+import ./main { found_named, is_name_refusal, old_data, old_session }
 
 with scenarios
 
@@ -116,11 +117,10 @@ test "a co-op that's renamed every evening harvests as its twin does, and its re
   with_server(() => {
     ann = sign_up("ann")
     (coop, twin) = (found_coop(ann), found_coop(ann))
-    for path in [coop, twin] { send_everything(ann, path) }
+    for path in [coop, twin] { assign(ann, path, small_fleet, home_fields) }
     for day in 1..=6 {
       expect send_name(ann, coop, "Team {day}").status() == 200
-      for path in [coop, twin] { expect agree(ann, path).status() == 200 }
-      wait(2s)
+      for path in [coop, twin] { play(ann, path) }
     }
 
     expect send_name(ann, coop, "After the rain").text_at("name") == "After the rain"
@@ -146,7 +146,7 @@ test "a co-op that was stored with an unreadable name can be renamed, and its ol
     expect first.text_at("coop") == " " and is_name_refusal(send_name(ann, coop, " "))
     for name in ["Vally", "Valley"] { expect send_name(ann, coop, name).text_at("name") == name }
     expect is_name_refusal(send_name(ann, coop, " "))
-    expect agree(ann, coop).status() == 200 and day_soon(ann, coop) == 3
+    play(ann, coop)
 
     kill()
     start([])

@@ -1,28 +1,23 @@
 // When carts start to count a combine at its next field, as players see it over HTTP.
 import server/scenarios { TestClient, as_user, kill, start }
-import ./debrief_view { assign, play }
-import ./main { found_coop, sign_up, with_old_data, with_server }
-import ./player { timeline_of }
+import ./helpers { assign, found_coop, play, sign_up, timeline_of, with_old_data, with_server }
 
 with scenarios
 
-const river_then_other = `["birch-river","alder-river"]`
+const river_then_other: List<Text> = ["birch-river", "alder-river"]
 
 // Plays the rest of a season in which combine-2 and cart-3 move to birch-river for day 2.
-fn play_the_move(player: TestClient, coop: Str, cart_fields: Str = river_then_other) {
+fn play_the_move(player: TestClient, coop: Str, cart_fields: [Text] = river_then_other) {
   for on in player.get(coop).int_at("day")..=6 {
     if on == 1 {
-      for machine in ["combine-1", "cart-1", "cart-2"] {
-        assign(player, coop, 1, machine, `["alder-river"]`)
-      }
-
-      for machine in ["combine-2", "cart-3"] { assign(player, coop, 1, machine, `["birch-home"]`) }
+      assign(player, coop, ["combine-1", "cart-1", "cart-2"], ["alder-river"])
+      assign(player, coop, ["combine-2", "cart-3"], ["birch-home"])
     } else if on == 2 {
-      assign(player, coop, 2, "combine-2", `["birch-river"]`)
-      assign(player, coop, 2, "cart-3", cart_fields)
+      assign(player, coop, ["combine-2"], ["birch-river"], on)
+      assign(player, coop, ["cart-3"], cart_fields, on)
     }
 
-    play(player, coop, 1)
+    play(player, coop)
   }
 }
 
@@ -35,7 +30,7 @@ test "on the morning that a combine moves, a cart's second field makes no differ
     ann = sign_up("ann")
     (coop, twin) = (found_coop(ann, seed: 115), found_coop(ann, seed: 115))
     play_the_move(ann, coop)
-    play_the_move(ann, twin, cart_fields: `["birch-river"]`)
+    play_the_move(ann, twin, cart_fields: ["birch-river"])
     expect saved_each_day(ann, coop)[..2] == ["265.753", "320.669"]
 
     report = ann.get("{coop}/days/2/report")
@@ -61,13 +56,13 @@ test "a cart follows its combine's move even while the dew keeps the other from 
 }
 
 test "a cart that lists its combine's next field first leaves without the last unloading" {
-  (cart_fields, cutting_ends) =
-    each((`["alder-home","birch-home"]`, "14:29"), (`["birch-home","alder-home"]`, "14:28"))
+  (first, second, cutting_ends) =
+    each(("alder-home", "birch-home", "14:29"), ("birch-home", "alder-home", "14:28"))
   with_server(() => {
     ann = sign_up("ann")
     coop = found_coop(ann, seed: 11)
-    assign(ann, coop, 1, "combine-1", `["alder-home","birch-home"]`)
-    assign(ann, coop, 1, "cart-1", cart_fields)
+    assign(ann, coop, ["combine-1"], ["alder-home", "birch-home"])
+    assign(ann, coop, ["cart-1"], [first, second])
     play(ann, coop, 2)
     report = ann.get("{coop}/days/2/report")
     expect timeline_of(report, "combine-1")
