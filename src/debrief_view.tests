@@ -1,7 +1,7 @@
 // Plays seasons over HTTP, and reads their debriefs as a player would.
 import json { Json }
 import tasks
-import server/scenarios { Reply, TestClient, anonymous, as_user, day, kill, start, wait }
+import server/scenarios { Reply, TestClient, anonymous, day, kill, start, wait }
 import ./helpers {
   SentCost, SentTons, assign, found_coop, invite, play, refusal, sign_up, small_fleet,
   with_old_data, with_server,
@@ -405,14 +405,8 @@ test "a debrief is the same for every neighbor, every time, and reading it chang
   })
 }
 
-// The server saved this on 2027-01-09, before it kept plans. Ann gave two co-ops the usual lists,
-// and ran a day in the first. She goes on with the session that's in the data.
-const data_without_plans: [(Str, [u8])] = embed "../test/data_without_plans/"
-const old_session = "s_be14b6f08eb1edf7db08e5f9d50cefba"
-
 test "a co-op from before plans were kept only has a debrief if it had run no day" {
-  with_old_data(data_without_plans, () => {
-    ann = as_user("ann").with_header("authorization", "Bearer {old_session}")
+  with_old_data(:without_plans, ann => {
     listed = ann.get("/coops")
     expect listed.int_at("coops.0.day") == 2 and listed.int_at("coops.1.day") == 1
 

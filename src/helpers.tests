@@ -5,13 +5,34 @@ import ./main
 
 pub fn with_server(scenario: fn()) { scenarios.run(main.main, scenario) }
 
-// Starts the server on a folder that an earlier build saved on 2027-01-09, later that same day.
-pub fn with_old_data(files: [(Str, [u8])], scenario: fn()) {
-  scenarios.run(main.main, autostart: false, settings: ["DATA=."], files: files, () => {
-    move_clock(day * -51)  // from March 1
-    start([])
-    scenario()
-  })
+// The folders of test/old_data, each named for the earlier build that saved it on 2027-01-09. A
+// scene can't check a real password's hash, so Ann goes on with the session that's in each.
+pub table OldData         | session: Str {
+  // This build took any name, and her co-op's is " ". It has played a day on seed 1, with combine-1
+  // in alder-home, combine-2 in birch-home and both of those on each cart's list.
+  without_carts_elsewhere | "s_b9f8387e59f0eb1b702f1f9422980c10"
+  // She gave two co-ops the orders of debrief_view.tests' `usual_coop`, and ran a day in the first.
+  without_plans           | "s_be14b6f08eb1edf7db08e5f9d50cefba"
+  // She founded three co-ops on seed 115, and played timing.tests' move for no day, one and all
+  // six.
+  with_old_timing         | "s_d87af24fffd55ab1b21da70b439d02bf"
+}
+
+const old_files: [(Str, [u8])] = embed "../test/old_data/"
+
+// Starts the server on one of those folders, later that same day, and passes Ann to the scenario.
+pub fn with_old_data(folder: OldData, scenario: fn(TestClient)) {
+  scenarios.run(
+    main.main,
+    autostart: false,
+    settings: ["DATA={folder.name}"],
+    files: old_files,
+    () => {
+      move_clock(day * -51)  // from March 1
+      start([])
+      scenario(as_user("ann").with_header("authorization", "Bearer {folder.session}"))
+    },
+  )
 }
 
 pub fn sign_up(name: Str) -> TestClient {

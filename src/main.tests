@@ -581,18 +581,9 @@ test "no sequence of requests breaks a rule" (seed: request_search.Seed) with sc
   request_search.run(with_server, seed, set_up_customer)
 }
 
-// The server saved this on 2027-01-09, before it had `carts_elsewhere` and while it took any name.
-// Ann's co-op is named " ", and has played a day on seed 1, with combine-1 in alder-home, combine-2
-// in birch-home and both of those on each cart's list.
-pub const old_data: [(Str, [u8])] = embed "../test/old_data/"
-
-// A scene can't check a real password's hash, so Ann goes on with the session that's in that data.
-pub const old_session = "s_b9f8387e59f0eb1b702f1f9422980c10"
-
 test "a co-op that an earlier build saved keeps its name and its report, and plays on"
     with scenarios {
-  with_old_data(old_data, () => {
-    ann = as_user("ann").with_header("authorization", "Bearer {old_session}")
+  with_old_data(:without_carts_elsewhere, ann => {
     listed = ann.get("/coops")
     expect listed.int_at("coops.size") == 1 and listed.text_at("coops.0.name") == " "
     coop = "/coops/{listed.text_at("coops.0.id")}"

@@ -1,12 +1,12 @@
 // Renames co-ops over HTTP.
 import json
 import tasks
-import server/scenarios { Reply, TestClient, anonymous, as_user, kill, start, wait }
+import server/scenarios { Reply, TestClient, anonymous, kill, start, wait }
 import ./helpers {
   agree, assign, day_soon, found_coop, home_fields, invite, play, sign_up, small_fleet,
   with_old_data, with_server,
 }
-import ./main { found_named, is_name_refusal, old_data, old_session }
+import ./main { found_named, is_name_refusal }
 
 with scenarios
 
@@ -139,8 +139,7 @@ test "a co-op that's renamed every evening harvests as its twin does, and its re
 }
 
 test "a co-op that was stored with an unreadable name can be renamed, and its old report keeps it" {
-  with_old_data(old_data, () => {
-    ann = as_user("ann").with_header("authorization", "Bearer {old_session}")
+  with_old_data(:without_carts_elsewhere, ann => {
     coop = "/coops/{ann.get("/coops").text_at("coops.0.id")}"
     first = ann.get("{coop}/days/1/report")
     expect first.text_at("coop") == " " and is_name_refusal(send_name(ann, coop, " "))

@@ -1,5 +1,5 @@
 // When carts start to count a combine at its next field, as players see it over HTTP.
-import server/scenarios { TestClient, as_user, kill, start }
+import server/scenarios { TestClient, kill, start }
 import ./helpers { assign, found_coop, play, sign_up, timeline_of, with_old_data, with_server }
 
 with scenarios
@@ -72,15 +72,8 @@ test "a cart that lists its combine's next field first leaves without the last u
   })
 }
 
-// The server saved this on 2027-01-09, while carts counted a combine a minute after it set off. Ann
-// founded three co-ops on seed 115, and played the move for no day, one day and all six. She goes
-// on with the session that's in the data.
-const data_with_old_timing: [(Str, [u8])] = embed "../test/data_with_old_timing/"
-const old_session = "s_d87af24fffd55ab1b21da70b439d02bf"
-
 test "an older co-op keeps its timing, its tons and its debrief, however far it had got" {
-  with_old_data(data_with_old_timing, () => {
-    ann = as_user("ann").with_header("authorization", "Bearer {old_session}")
+  with_old_data(:with_old_timing, ann => {
     listed = ann.get("/coops")
     expect listed.int_at("coops.0.day") == 1 and listed.int_at("coops.1.day") == 2
     coops = List.filled_by(3, at => "/coops/{listed.text_at("coops.{at}.id")}")
