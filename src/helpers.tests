@@ -13,8 +13,7 @@ pub table OldData         | session: Str {
   without_carts_elsewhere | "s_b9f8387e59f0eb1b702f1f9422980c10"
   // She gave two co-ops the orders of debrief_view.tests' `usual_coop`, and ran a day in the first.
   without_plans           | "s_be14b6f08eb1edf7db08e5f9d50cefba"
-  // She founded three co-ops on seed 115, and played timing.tests' move for no day, one and all
-  // six.
+  // She founded three co-ops on seed 115, and ran 0, 1 and 6 days of timing.tests' move.
   with_old_timing         | "s_d87af24fffd55ab1b21da70b439d02bf"
 }
 

@@ -16,7 +16,7 @@ import ./handbook
 import ./secrecy
 import ./state { database }
 
-fn add_routes(edit router: http.Router<Text>) {
+pub fn add_routes(edit router: http.Router<Text>) {
   accounts.add_routes(edit router)
   coop_routes.add_routes(edit router)
   day_routes.add_routes(edit router)
@@ -24,7 +24,7 @@ fn add_routes(edit router: http.Router<Text>) {
   router.health("/healthz", () => true)
 }
 
-fn sign_in(request: http.SignInRequest) -> auth.SignIn<Text> {
+pub fn sign_in(request: http.SignInRequest) -> auth.SignIn<Text> {
   members.identify_caller(request, database.members())
 }
 

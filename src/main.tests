@@ -1,21 +1,13 @@
-// These tests run the real server on a simulated network, disk and clock.
-import error
+// Accounts, co-ops and their days over HTTP, and the tests that try every route.
 import json
 import tasks
 import time
 import server/access_test { Customer }
-import server/http { Request, Response, SignedIn }
 import server/request_search
-import server/two_worlds
-import server/verbs { Verbs }
-import ./coop { set_coop_secrets }
+import server/scenarios { TestClient, anonymous, as_user, day, kill, power_loss, start, wait }
 import ./helpers {
   agree, assign, day_soon, found_coop, home_fields, invite, play, refusal, sign_up, small_fleet,
   with_old_data, with_server,
-}
-import ./workshop { Secret, lives_left }
-import server/scenarios {
-  Reply, TestClient, anonymous, as_user, day, kill, power_loss, start, wait,
 }
 
 test "a co-op is started once for each idempotency key, even across a crash" with scenarios {
@@ -82,66 +74,6 @@ test "a member of 50 co-ops has to leave one to found another" with scenarios {
     expect refusal(ann.post("/coops", `{"name":"Valley"}`)) == "409 too_many_coops"
     expect ann.delete("{coops[0]}/neighbors/me").status() == 204
     expect ann.post("/coops", `{"name":"Valley"}`).status() == 201
-  })
-}
-
-pub fn found_named(founder: TestClient, name: Str) -> Reply {
-  founder.post("/coops", json.object().put("name", name).finish())
-}
-
-pub fn is_name_refusal(reply: Reply) -> Bool {
-  reply.status() == 400
-    and reply.text_at("error") == "bad_request"
-    and reply.text_at("field") == "name"
-}
-
-test "a name that's only white space or has a control character is refused like an empty one"
-    with scenarios {
-  with_server(() => {
-    ann = sign_up("ann")
-    for name in ["", " ", "\t", "a\nb", "a\u{1b}[2Jb", "\u{a0}\u{3000}", "a".repeat(81)] {
-      expect is_name_refusal(found_named(ann, name))
-    }
-
-    expect ann.get("/coops").int_at("coops.size") == 0
-    for at, name in [" Valley ", "Vallée 🌾"] {
-      expect found_named(ann, name).text_at("name") == name
-      expect ann.get("/coops").text_at("coops.{at}.name") == name
-    }
-  })
-}
-
-// These have the characters on both sides of each limit. A joiner holds an emoji's parts together.
-table Letter     | spelling: Str | is_space: Bool | is_control: Bool {
-  null           | "\u{0}"       | false          | true
-  line_feed      | "\n"          | true           | true
-  unit_separator | "\u{1f}"      | false          | true
-  space          | " "           | true           | false
-  tilde          | "~"           | false          | false
-  delete         | "\u{7f}"      | false          | true
-  next_line      | "\u{85}"      | true           | true
-  last_control   | "\u{9f}"      | false          | true
-  no_break_space | "\u{a0}"      | true           | false
-  joiner         | "\u{200d}"    | false          | false
-  line_separator | "\u{2028}"    | true           | false
-  wide_space     | "\u{3000}"    | true           | false
-  sheaf          | "🌾"          | false          | false
-}
-
-test "a name is kept as sent, unless it's all white space or has a control character" (
-  letters: List<Letter>,
-) with scenarios {
-  with_server(() => {
-    ann = sign_up("ann")
-    name = letters.map(letter => letter.spelling).join("")
-    reply = found_named(ann, name)
-    if letters.size > 80
-        or letters.all(each => each.is_space)
-        or letters.any(each => each.is_control) {
-      expect is_name_refusal(reply) and ann.get("/coops").int_at("coops.size") == 0
-    } else {
-      expect reply.status() == 201 and ann.get("/coops").text_at("coops.0.name") == name
-    }
   })
 }
 
@@ -435,113 +367,6 @@ test "an old session needs the password to delete the account" with scenarios {
     expect ann.delete("/me").status() == 403
     expect ann.call("DELETE", "/me", `{"password":"ann password"}`).status() == 204
   })
-}
-
-// No two seeds differ only in their secrets, so this server has two more routes. With them a member
-// called the umpire can change the secrets and look at them.
-fn umpired_main() {
-  with saved_state.Store = database.open() {
-    http.serve(
-      "127.0.0.1",
-      8090,
-      http.Config {},
-      sign_in,
-      http.coded_errors,
-      add_umpired_routes,
-      store: database.upkeep(),
-    )
-  }
-}
-
-fn with_umpired_server(scenario: fn()) {
-  scenarios.run(() => {
-    umpired_main() catch _ { return 1 }
-    0
-  }, scenario)
-}
-
-fn add_umpired_routes(edit router: http.Router<Text>) {
-  add_routes(edit router)
-  router.write("PUT /coops/:id/secrets/:name", change_secrets)
-  router.read("GET /coops/:id/secrets", show_secrets)
-}
-
-fn change_secrets(caller: SignedIn<Text>, request: Request, id: Str, name: Str) -> Response {
-  secret = error.found(Secret.from_name(name))
-  database.write(request, caller, (state, tx) => {
-    _ = state.change_coop(tx, id, coop => set_coop_secrets(edit coop, secret))
-    http.empty(204)
-  })
-}
-
-fn show_secrets(caller: SignedIn<Text>, request: Request, id: Str) -> Response {
-  database.read(request, state => {
-    coop = state.coop(caller, id)
-    if not coop.neighbors.any(each => each.member == caller.id and each.name == "umpire") {
-      fail error.not_found()
-    }
-
-    http.text(200, "{lives_left(coop.season.workshop)}")
-  })
-}
-
-// `two_worlds` would play two more worlds for each of these, which is too slow. The scene sends
-// the writes that can reach the co-op's season, and a new route is tried without being listed.
-const writes_left_to_the_scene: List<Str> = [
-  "POST /join",
-  "POST /login",
-  "POST /logout",
-  "DELETE /me",
-  "POST /coops",
-  "POST /coops/:id/neighbors",
-  "DELETE /coops/:id/neighbors/me",
-  "PUT /coops/:id/days/:day/machines/:machine",
-  "PUT /coops/:id/days/:day/inspections/:machine/:part",
-  "DELETE /coops/:id/days/:day/inspections/:machine/:part",
-  "PUT /coops/:id/days/:day/ready",
-  "PUT /coops/:id/secrets/:name",
-]
-
-fn play_with_secret(edit worlds: two_worlds.Worlds, secret: Secret) {
-  (umpire, ann) = (sign_up("umpire"), sign_up("ann"))
-  coop = found_coop(umpire)
-  _ = worlds.secretly_either(
-    owner: umpire,
-    outsiders: [ann],
-    () => umpire.put("{coop}/secrets/longest_life", ""),
-    () => umpire.put("{coop}/secrets/{secret.name}", ""),
-  )
-
-  expect invite(umpire, coop, ann).status() == 201
-  expect ann.delete("{coop}/neighbors/me").status() == 204
-  expect invite(umpire, coop, ann).status() == 201
-  assign(ann, coop, small_fleet, home_fields)
-  expect agree(umpire, coop).status() == 200
-  play(ann, coop)
-
-  // She books and cancels every part, whether it's noisy, quietly wearing or sound.
-  for machine in ["combine-1", "combine-2"] {
-    for part in ["belt", "bearing", "chain", "knife"] {
-      for method in ["PUT", "DELETE"] {
-        _ = ann.call(method, "{coop}/days/2/inspections/{machine}/{part}", "")
-      }
-    }
-  }
-
-  expect agree(umpire, coop).status() == 200
-  play(ann, coop)
-  worlds.also_get(["{coop}/days/1/report", "{coop}/days/2/report"])
-}
-
-test "no reply tells a neighbor whether a noise is harmless, or how long its part has left"
-    with scenarios {
-  set_time_limit(5m)
-  secret = each(Secret.harmless, :long_life)
-  two_worlds.run(
-    with_umpired_server,
-    worlds => play_with_secret(edit worlds, secret),
-    except: writes_left_to_the_scene,
-  )
 }
 
 // The tests below find each route by themselves, starting from what this sends.

@@ -1,4 +1,4 @@
-// Renames co-ops over HTTP.
+// Which names a co-op may have, and what renaming one does, as players see it over HTTP.
 import json
 import tasks
 import server/scenarios { Reply, TestClient, anonymous, kill, start, wait }
@@ -6,9 +6,67 @@ import ./helpers {
   agree, assign, day_soon, found_coop, home_fields, invite, play, sign_up, small_fleet,
   with_old_data, with_server,
 }
-import ./main { found_named, is_name_refusal }
 
 with scenarios
+
+fn found_named(founder: TestClient, name: Str) -> Reply {
+  founder.post("/coops", json.object().put("name", name).finish())
+}
+
+fn is_name_refusal(reply: Reply) -> Bool {
+  reply.status() == 400
+    and reply.text_at("error") == "bad_request"
+    and reply.text_at("field") == "name"
+}
+
+test "a name that's only white space or has a control character is refused like an empty one" {
+  with_server(() => {
+    ann = sign_up("ann")
+    for name in ["", " ", "\t", "a\nb", "a\u{1b}[2Jb", "\u{a0}\u{3000}", "a".repeat(81)] {
+      expect is_name_refusal(found_named(ann, name))
+    }
+
+    expect ann.get("/coops").int_at("coops.size") == 0
+    for at, name in [" Valley ", "Vallée 🌾"] {
+      expect found_named(ann, name).text_at("name") == name
+      expect ann.get("/coops").text_at("coops.{at}.name") == name
+    }
+  })
+}
+
+// These have the characters on both sides of each limit. A joiner holds an emoji's parts together.
+table Letter     | spelling: Str | is_space: Bool | is_control: Bool {
+  null           | "\u{0}"       | false          | true
+  line_feed      | "\n"          | true           | true
+  unit_separator | "\u{1f}"      | false          | true
+  space          | " "           | true           | false
+  tilde          | "~"           | false          | false
+  delete         | "\u{7f}"      | false          | true
+  next_line      | "\u{85}"      | true           | true
+  last_control   | "\u{9f}"      | false          | true
+  no_break_space | "\u{a0}"      | true           | false
+  joiner         | "\u{200d}"    | false          | false
+  line_separator | "\u{2028}"    | true           | false
+  wide_space     | "\u{3000}"    | true           | false
+  sheaf          | "🌾"          | false          | false
+}
+
+test "a name is kept as sent, unless it's all white space or has a control character" (
+  letters: List<Letter>,
+) {
+  with_server(() => {
+    ann = sign_up("ann")
+    name = letters.map(letter => letter.spelling).join("")
+    reply = found_named(ann, name)
+    if letters.size > 80
+        or letters.all(each => each.is_space)
+        or letters.any(each => each.is_control) {
+      expect is_name_refusal(reply) and ann.get("/coops").int_at("coops.size") == 0
+    } else {
+      expect reply.status() == 201 and ann.get("/coops").text_at("coops.0.name") == name
+    }
+  })
+}
 
 // Returns Ann, Bob, and the path of a co-op that she has founded and he has joined.
 fn set_up_vally() -> (TestClient, TestClient, Text) {
