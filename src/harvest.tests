@@ -27,12 +27,20 @@ fn harvest_with(
   harvest
 }
 
+// Runs one minute of a fair day.
+fn Harvest.step(edit self, minute: Minute, stops: Stops = Stops()) -> Work {
+  @run_minute(Conditions { weather: fair, minute, stops })
+}
+
+// Runs the minutes from `from` up to `to`, and returns the work of each.
+fn Harvest.run(edit self, from: Minute, to: Minute, stops: Stops = Stops()) -> List<Work> {
+  List.filled_by(to - from, at => @step(from + at, stops))
+}
+
 // Runs a whole day, and returns how many of the working minutes each combine spent on what.
 fn Harvest.tally(edit self, stops: Stops = Stops()) -> List<Map<Activity, Int>> {
   var tallies = List.filled(@combines.size, Map<Activity, Int>())
-  for minute in 0..1440 {
-    work = @run_minute(Conditions { weather: fair, minute, stops })
-    if minute >= fair.cutting_ends { continue }
+  for work in @run(0, 1440, stops)[..fair.cutting_ends] {
     for at, activity in work.activities { tallies[at].increment(activity) }
   }
 
@@ -80,7 +88,7 @@ test "a combine and its cart go on to the next field" {
 
 test "a cart leaves a broken combine for the next field on its route" {
   var harvest = harvest_with([[far], [near]], [[far, near]])
-  _ = harvest.run_minute(Conditions { weather: fair, minute: 0, stops: Stops() })
+  _ = harvest.step(0)
   tallies = harvest.tally(broken(:combine(0)))
   expect tallies[0][:breakdown] == 630
 
@@ -92,7 +100,7 @@ test "a cart leaves a broken combine for the next field on its route" {
 fn Harvest.set_off_times(edit self, combine: Size, stops_at: fn(Minute) -> Stops) -> (Int?, Int?) {
   var times: (Int?, Int?) = (none, none)
   for minute in 0..1440 {
-    _ = @run_minute(Conditions { weather: fair, minute, stops: stops_at(minute) })
+    _ = @step(minute, stops_at(minute))
     if @combines[combine].field == far { times.0 = times.0 else minute }
     if destination(@carts[@carts.size - 1]) == far { times.1 = times.1 else minute }
   }
@@ -123,23 +131,17 @@ test "a cart sets off with its combine, or a minute after it in an older co-op" 
 
 test "a combine unloads in the minute that it leaves, even into a cart that lists its next field" {
   var harvest = harvest_with([[small, far]], [[small, far]])
-  for minute in 0..=61 {
-    _ = harvest.run_minute(Conditions { weather: fair, minute, stops: Stops() })
-  }
-
+  _ = harvest.run(0, 62)
   expect harvest.combines[0].field == far and harvest.combines[0].tank.kg == 0
   expect harvest.carts[0].load.kg == 9_100
 }
 
 test "once cutting has ended, a cart doesn't count a combine until the minute after it sets off" {
   var harvest = harvest_with([[near]], [[far]])
-  for minute in 0..630 {
-    _ = harvest.run_minute(Conditions { weather: fair, minute, stops: Stops() })
-  }
-
+  _ = harvest.run(0, 630)
   harvest.assign(:combine(0), [far])
   for minute in 630..=631 {
-    _ = harvest.run_minute(Conditions { weather: fair, minute, stops: Stops() })
+    _ = harvest.step(minute)
     expect harvest.combines[0].field == far and harvest.carts[0].is_on_road() == (minute == 631)
   }
 }
@@ -147,7 +149,7 @@ test "once cutting has ended, a cart doesn't count a combine until the minute af
 test "a cart in a field is called away in the minute that a combine sets off for an earlier one" {
   var harvest = harvest_with([[small, far], [near]], [[small], [far, near]])
   for minute in 0..=61 {
-    _ = harvest.run_minute(Conditions { weather: fair, minute, stops: Stops() })
+    _ = harvest.step(minute)
     if minute >= 30 { expect harvest.carts[1].is_in(near) == (minute < 61) }
   }
 }
@@ -160,14 +162,12 @@ test "a cart that lists a combine's field after another is elsewhere, even while
 
 test "two combines in a field share one cart, and the fuller tank goes first" {
   var harvest = harvest_with([[near], [near]], [[near]])
-  for minute in 0..60 {
-    _ = harvest.run_minute(Conditions { weather: fair, minute, stops: broken(:cart(0)) })
-  }
+  _ = harvest.run(0, 60, broken(:cart(0)))
 
   // Both tanks are full now, and the cart needs six minutes to arrive. A tie goes to the first.
   var tanks = List<List<Int>>()
   for minute in 60..67 {
-    _ = harvest.run_minute(Conditions { weather: fair, minute, stops: Stops() })
+    _ = harvest.step(minute)
     tanks.push(harvest.combines.map(combine => combine.tank.kg))
   }
 
@@ -176,10 +176,7 @@ test "two combines in a field share one cart, and the fuller tank goes first" {
 
 test "a cart that breaks down beside a combine takes no grain, and the combine stops" {
   var harvest = harvest_with([[near]], [[near]])
-  for minute in 0..30 {
-    _ = harvest.run_minute(Conditions { weather: fair, minute, stops: Stops() })
-  }
-
+  _ = harvest.run(0, 30)
   expect harvest.carts[0].is_in(near)
   expect harvest.tally(broken(:cart(0)))[0][:cutting] == 20 and harvest.carts[0].load.kg == 0
 }
@@ -199,7 +196,7 @@ test "whatever the orders, grain only leaves a tank for a cart in the same field
   for minute in 0..300 {
     before = copy harvest
     stops = if 100 <= minute < 160 { broken(harvest.machines()[stopped + 1]) } else { Stops() }
-    work = harvest.run_minute(Conditions { weather: fair, minute, stops })
+    work = harvest.step(minute, stops)
 
     var unloading = 0, cutting = 0
     for at, combine in before.combines {
@@ -230,7 +227,7 @@ test "whatever the orders, `no_cart_sent` and `carts_elsewhere` are true of the 
   var harvest = harvest_with(fields.map(field => [Size(field)]), lists)
   for minute in 0..200 {
     stops = Stops(if 100 <= minute < 160 { [(harvest.machines()[stopped], cause)] } else { [] })
-    work = harvest.run_minute(Conditions { weather: fair, minute, stops })
+    work = harvest.step(minute, stops)
     for at, activity in work.activities {
       is_listed = lists.any(list => list.has(fields[at]))
       if activity is :no_cart_sent { expect not is_listed }
@@ -314,7 +311,7 @@ test "whatever the orders, no cart tips damp grain ahead of one that has waited 
   for minute in 0..600 {
     before = copy harvest.carts
     stops = if 300 <= minute < 360 { broken(:cart(stopped)) } else { Stops() }
-    _ = harvest.run_minute(Conditions { weather: fair, minute, stops })
+    _ = harvest.step(minute, stops)
 
     tipped = List.filled_by(4, at => before[at].load.kg - harvest.carts[at].load.kg)
     waiting = [0, 1, 2, 3].filter(at => {
@@ -335,8 +332,7 @@ test "whatever the orders, no cart tips damp grain ahead of one that has waited 
 
 test "a combine wears while it cuts, a cart on the road, and the dryer while it has grain" {
   var harvest = harvest_with([[wet], []], [[wet], []]), minutes = Map<Machine, Int>()
-  for minute in 0..100 {
-    work = harvest.run_minute(Conditions { weather: fair, minute, stops: Stops() })
+  for work in harvest.run(0, 100) {
     for machine in work.running { minutes.increment(machine) }
   }
 
