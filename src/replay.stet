@@ -3,8 +3,9 @@
 import ./grain { Kg }
 import ./harvest { Harvest }
 import ./parts { Part }
-import ./season { DayPlan, Season, work_day, working_minutes }
+import ./season { DayPlan, Season, working_minutes }
 import ./weather { Day, Weather, season_days }
+import ./workday { work_day }
 import ./workshop { Breakdown, Workshop }
 
 // A season as it stands on some evening. A copy goes its own way from there.
@@ -40,10 +41,10 @@ fn Replay.work(edit self) -> List<Breakdown> {
 
   weather = @forecast[@days_run]
   inspections = @workshop.inspect()
-  (_, breakdowns) = work_day(edit @harvest, edit @workshop, weather, inspections)
+  worked = work_day(edit @harvest, edit @workshop, weather, inspections)
   @workshop.listen(weather.day)
   @days_run += 1
-  breakdowns
+  worked.breakdowns
 }
 
 // Whether the mechanic would get to this part, were the next day run with this plan.

@@ -5,12 +5,12 @@ import server/store
 import ./demand { Timing }
 import ./field { FarmCount, draw_fields }
 import ./grain { Kg }
-import ./harvest { Conditions, Harvest, Work, is_cut_by }
-import ./machine { Activity, Machine, StopCause, Stops }
+import ./harvest { Harvest, is_cut_by }
+import ./machine { Machine }
 import ./parts { Part }
 import ./report { Account, Cost, Report }
-import ./timeline { Timeline }
 import ./weather { Day, Minute, Weather, minutes_per_day, season_days }
+import ./workday { WorkedDay, cutting_minutes, is_recorded, work_day }
 import ./workshop { Breakdown, Inspection, Workshop, shows }
 import ./yard { Yard }
 
@@ -187,7 +187,8 @@ pub fn Season.run_day(edit self) -> Report {
   @plans.push(@plan())
   inspections = @workshop.inspect()
   morning = Morning { harvest: @harvest, workshop: @workshop, weather, inspections }
-  (timelines, breakdowns) = work_day(edit @harvest, edit @workshop, weather, inspections)
+  WorkedDay { timelines, breakdowns } =
+    work_day(edit @harvest, edit @workshop, weather, inspections)
   @workshop.listen(weather.day)
   @days_run += 1
 
@@ -249,103 +250,4 @@ fn lost_minutes(breakdowns: [Breakdown], weather: Weather) -> Int {
 pub fn working_minutes(breakdown: Breakdown, weather: Weather) -> Int {
   ends = if breakdown.part.machine is :dryer { minutes_per_day } else { weather.cutting_ends }
   min(breakdown.to, ends) - min(breakdown.from, ends)
-}
-
-pub fn work_day(
-  edit harvest: Harvest,
-  edit workshop: Workshop,
-  weather: Weather,
-  inspections: [Inspection],
-) -> (List<Timeline>, List<Breakdown>) {
-  claim harvest.crop == old harvest.crop and result.0.size == harvest.combines.size
-  claim harvest.yard.stored >= old harvest.yard.stored
-    and harvest.yard.heated >= old harvest.yard.heated
-  claim every timeline in result.0 { timeline.minutes() == weather.cutting_ends }
-  claim every breakdown in result.1 { shows(old workshop.symptoms, breakdown.part) }
-  claim every breakdown in result.1 { breakdown.lasts_its_repair() }
-  claim Harvest.run_minute.calls.size == minutes_per_day
-  claim before Harvest.run_minute(_, now) {
-    now.minute == Harvest.run_minute.calls.size and now.weather == weather
-  }
-
-  claim every minute in 0..weather.cutting_ends {
-    is_recorded(result.0, minute, Harvest.run_minute.calls[minute].result)
-  }
-
-  // Parts wear once in each minute, on the machines that ran in it.
-  claim Workshop.wear.calls.size == minutes_per_day
-  claim before Workshop.wear(_, running, minute) {
-    minute == Workshop.wear.calls.size
-      and last Harvest.run_minute returned work
-      and running == work.running
-  }
-
-  claim is_cut_by((old harvest).standing() - harvest.standing(), cutting_minutes(result.0))
-
-  var timelines = List.filled(harvest.combines.size, Timeline()), breakdowns = List<Breakdown>()
-  for minute in 0..minutes_per_day {
-    invariant every timeline in timelines {
-      timeline.minutes() == min(minute, weather.cutting_ends)
-    }
-
-    invariant Harvest.run_minute.calls.size == minute
-    invariant every earlier in 0..min(minute, weather.cutting_ends) {
-      is_recorded(timelines, earlier, Harvest.run_minute.calls[earlier].result)
-    }
-
-    invariant is_cut_by((old harvest).standing() - harvest.standing(), cutting_minutes(timelines))
-
-    stops = stops_at(minute, inspections, breakdowns)
-    work = harvest.run_minute(Conditions { weather, minute, stops })
-    breakdowns += workshop.wear(work.running, minute)
-    if minute < weather.cutting_ends { add_minute(edit timelines, work.activities) }
-  }
-
-  (timelines, breakdowns)
-}
-
-spec fn cutting_minutes(timelines: [Timeline]) -> Int {
-  timelines.sum(timeline => timeline.minutes_of(:cutting))
-}
-
-spec fn is_recorded(timelines: [Timeline], minute: Int, step: Work?) -> Bool {
-  step is some(work)
-    and work.activities.size == timelines.size
-    and every at, timeline in timelines { timeline.at(minute) == work.activities[at] }
-}
-
-fn stops_at(minute: Minute, inspections: [Inspection], breakdowns: [Breakdown]) -> Stops {
-  // A machine stands idle until its last inspection is over and its repair is done, and no longer.
-  claim every machine: Machine {
-    result.has(machine)
-      == (inspections.any(each => each.part.machine == machine and minute < each.to)
-        or breakdowns.any(each => each.part.machine == machine and minute < each.to))
-  }
-
-  var causes = List<(Machine, StopCause)>()
-  for inspection in inspections {
-    if minute < inspection.to { causes.push((inspection.part.machine, :inspection)) }
-  }
-
-  for breakdown in breakdowns {
-    if minute < breakdown.to { causes.push((breakdown.part.machine, :breakdown)) }
-  }
-
-  Stops(causes)
-}
-
-fn add_minute(edit timelines: [Timeline], activities: [Activity]) {
-  require timelines.size == activities.size
-  claim every at in 0..timelines.size {
-    timelines[at].minutes() == (old timelines)[at].minutes() + 1
-  }
-
-  claim every at, was in old timelines {
-    timelines[at].at(was.minutes()) == activities[at]
-      and every minute in 0..was.minutes() { timelines[at].at(minute) == was.at(minute) }
-  }
-
-  claim cutting_minutes(timelines) == cutting_minutes(old timelines) + activities.count_of(:cutting)
-
-  for at, activity in activities { timelines[at].add_minute(activity) }
 }
