@@ -3,7 +3,8 @@
 import ./grain { Kg }
 import ./harvest { Harvest }
 import ./parts { Part }
-import ./season { DayPlan, Season, working_minutes }
+import ./pricing { working_minutes }
+import ./season { DayPlan, Season }
 import ./weather { Day, Weather, season_days }
 import ./workday { work_day }
 import ./workshop { Breakdown, Workshop }

@@ -4,14 +4,14 @@ import random
 import server/store
 import ./demand { Timing }
 import ./field { FarmCount, draw_fields }
-import ./grain { Kg }
 import ./harvest { Harvest, is_cut_by }
 import ./machine { Machine }
 import ./parts { Part }
+import ./pricing { Morning }
 import ./report { Account, Cost, Report }
-import ./weather { Day, Minute, Weather, minutes_per_day, season_days }
+import ./weather { Day, Weather, minutes_per_day, season_days }
 import ./workday { WorkedDay, cutting_minutes, is_recorded, work_day }
-import ./workshop { Breakdown, Inspection, Workshop, shows }
+import ./workshop { Workshop, shows }
 import ./yard { Yard }
 
 // The crop and the yard grow with the number of combines, so every size of co-op is about as hard.
@@ -193,7 +193,7 @@ pub fn Season.run_day(edit self) -> Report {
   @days_run += 1
 
   stored = @harvest.yard.stored
-  total_cost = morning.cost_of(breakdowns, [], stored)
+  total_cost = morning.total_cost(breakdowns, stored)
   @breakdown_cost.working_minutes += total_cost.working_minutes
   @breakdown_cost.kg += total_cost.kg
   Report {
@@ -207,47 +207,8 @@ pub fn Season.run_day(edit self) -> Report {
     timelines,
     inspections,
     breakdowns,
-    cost_by_part: Map.of(breakdowns, each => {
-      others = breakdowns.map(other => other.part).filter(part => part != each.part)
-      (each.part, morning.cost_of([each], others, stored))
-    }),
+    cost_by_part: morning.cost_by_part(breakdowns, stored),
     total_cost,
     symptoms: @workshop.symptoms,
   }
-}
-
-// A day as it stood at the start, so that it can be run again.
-data Morning {
-  harvest: Harvest,
-  workshop: Workshop,
-  weather: Weather,
-  inspections: List<Inspection>,
-}
-
-// Runs the day again so that these breakdowns don't happen, and compares it with what was really
-// `stored`. Every noisy part is new but those that are `still_worn`. A part that really lasted the
-// day mustn't fail in the extra hours of work, or the cost would give away how long it has left.
-fn Morning.cost_of(self, breakdowns: [Breakdown], still_worn: [Part], stored: Kg) -> Cost {
-  if breakdowns.is_empty() { return Cost {} }
-  var harvest = copy @harvest, workshop = copy @workshop
-  workshop.renew(@workshop.symptoms.map(each => each.part).filter(part => not still_worn.has(part)))
-  _ = work_day(edit harvest, edit workshop, @weather, @inspections)
-  Cost { working_minutes: lost_minutes(breakdowns, @weather), kg: harvest.yard.stored - stored }
-}
-
-// Parts that fail together stop their machine just once, for the longest of their repairs.
-fn lost_minutes(breakdowns: [Breakdown], weather: Weather) -> Int {
-  var longest = Map<(Machine, Minute), Int>()
-  for breakdown in breakdowns {
-    edit minutes = longest.get_or_insert((breakdown.part.machine, breakdown.from), 0)
-    minutes = max(minutes, working_minutes(breakdown, weather))
-  }
-
-  longest.values().sum()
-}
-
-// Only the dryer would have worked all night.
-pub fn working_minutes(breakdown: Breakdown, weather: Weather) -> Int {
-  ends = if breakdown.part.machine is :dryer { minutes_per_day } else { weather.cutting_ends }
-  min(breakdown.to, ends) - min(breakdown.from, ends)
 }
