@@ -76,7 +76,7 @@ pub fn Coop.new(take terms: Terms, member: Str, member_name: Str, now: Moment) -
   claim result.name() == terms.name and result.season.harvest.timing is :prompt
   claim every neighbor in result.neighbors { neighbor.agreed_to is none }
 
-  season = Season(terms.farms, terms.seed)
+  season = Season(terms.farms, terms.seed, :prompt)
   evening = terms.new_evening(now)
   Coop {
     terms,

@@ -16,7 +16,7 @@ data Orders { assignments: List<Order>, queue: List<Part> }
 data Played { evenings: List<Season>, reports: List<Report> }
 
 fn play(terms: Terms, orders: [Orders], never_failing: [Part] = []) -> Played {
-  var season = Season(terms.farms, terms.seed)
+  var season = Season(terms.farms, terms.seed, :prompt)
   var played = Played { evenings: [season], reports: [] }
   for evening in orders {
     for order in evening.assignments { season.obey(order) }

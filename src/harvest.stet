@@ -16,7 +16,7 @@ pub type Harvest {
   pub readonly combines: List<Combine>,
   pub readonly carts: List<Cart>,
   pub readonly yard: Yard,
-  // The default is for those that earlier builds stored.
+  // The default only reads those that earlier builds stored. A new one has to name its timing.
   pub readonly timing: Timing = :minute_late,
 }
   // Every kilogram of the crop is in exactly one place.
@@ -43,7 +43,7 @@ pub fn Harvest.new(
   combines: Size,
   carts: Size,
   take yard: Yard,
-  timing: Timing = :prompt,
+  timing: Timing,
 ) -> Harvest {
   proved require yard.bin.kg == 0 and yard.stored == 0 and yard.heated == 0
 

@@ -246,7 +246,7 @@ test "if the carts list every field, all that the combines are sent to is stored
   first_hauls: [Patch; 2],
 ) {
   fields = List.filled_by(3, at => Field("{at}", 0, 5 + 10 * at, 300 * minutes_to_cut[at], 13))
-  var harvest = Harvest(fields, 3, 2, Yard(20_000, 5_000)), sent = Set<Size>()
+  var harvest = Harvest(fields, 3, 2, Yard(20_000, 5_000), :prompt), sent = Set<Size>()
   for at, picks in routes {
     route = Set.of(picks.map(field => Size(field)))
     harvest.assign(:combine(at), route.keys())
@@ -270,7 +270,7 @@ test "whatever the orders, a free cart never passes over a field that a combine 
   shifts: [Shift; 2],
 ) {
   fields = List.filled_by(4, at => Field("{at}", 0, 4 + 3 * at, 900 * minutes_to_cut[at], 13))
-  var harvest = Harvest(fields, 3, 3, Yard(20_000, 5_000))
+  var harvest = Harvest(fields, 3, 3, Yard(20_000, 5_000), :prompt)
   weather = Weather { ..fair, cutting_ends: 150 }
   for shift in shifts {
     for at, picks in shift.lists {
@@ -305,7 +305,7 @@ test "whatever the orders, no cart tips damp grain ahead of one that has waited 
   stopped: Pick,
 ) {
   fields = List.filled_by(3, at => Field("{at}", 0, minutes_away[at], 500_000, 18 + at))
-  var harvest = Harvest(fields, 3, 4, Yard(10_000, 15_000)), waited = [0; 4]
+  var harvest = Harvest(fields, 3, 4, Yard(10_000, 15_000), :prompt), waited = [0; 4]
   for at in 0..3 { harvest.assign(:combine(at), [at]) }
   for at, field in hauls { harvest.assign(:cart(at), [field]) }
   for minute in 0..600 {

@@ -10,7 +10,7 @@ test "only the hours that a machine would have worked count toward a breakdown's
 }
 
 test "when two parts of a machine fail in the same minute, the day only loses those hours once" {
-  season = Season(2, 1)
+  season = Season(2, 1, :prompt)
   weather = Weather { day: 1, dew_lifts: 0, cutting_ends: 700 }
   morning = Morning { harvest: season.harvest, workshop: season.workshop, weather, inspections: [] }
   belt = Breakdown { part: Part { machine: :combine(0), kind: :belt }, from: 100, to: 340 }

@@ -51,7 +51,7 @@ pub type Season {
 
 pub Season is Equal, store.Row
 
-pub fn Season.new(farms: FarmCount, seed: u32, timing: Timing = :prompt) -> Season {
+pub fn Season.new(farms: FarmCount, seed: u32, timing: Timing) -> Season {
   claim result.harvest.timing == timing
   claim result.days_run == 0 and result.workshop.symptoms.is_empty()
   claim result.account().standing == result.account().crop

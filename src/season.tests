@@ -49,7 +49,7 @@ pub fn play_sensibly(take start: Season, inspections_a_day: Size) -> Season {
 }
 
 test "with no orders, the rain takes the whole crop" {
-  var season = Season(3, 1)
+  var season = Season(3, 1, :prompt)
   reports = season.run_out()
   expect reports.map(report => report.weather.day) == [1, 2, 3, 4, 5, 6]
   expect reports[4].closing.spoiled() == 0
@@ -57,7 +57,7 @@ test "with no orders, the rain takes the whole crop" {
 }
 
 test "each day's account carries on from the last, and matches what was cut" {
-  var season = Season(each(2, 4, 6), 7)
+  var season = Season(each(2, 4, 6), 7, :prompt)
   season.assign_sensibly()
   var last = season.account(), cut = 0
   for report in season.run_out() {
@@ -72,13 +72,14 @@ test "each day's account carries on from the last, and matches what was cut" {
 }
 
 test "the same seed gives the same season, and another seed doesn't" {
-  expect Season(3, 7) == Season(3, 7) and Season(3, 7) != Season(3, 8)
+  expect Season(3, 7, :prompt) == Season(3, 7, :prompt)
+    and Season(3, 7, :prompt) != Season(3, 8, :prompt)
 }
 
 test "when every noise is ignored, parts fail, but only after a report has warned of them" {
   var failures = 0
   for seed in 0..10 {
-    var season = Season(3, u32(seed)), warned = List<Part>()
+    var season = Season(3, u32(seed), :prompt), warned = List<Part>()
     season.assign_sensibly()
     for report in season.run_out() {
       for breakdown in report.breakdowns { expect warned.has(breakdown.part) }
@@ -91,7 +92,7 @@ test "when every noise is ignored, parts fail, but only after a report has warne
 }
 
 test "a combine's timeline shows it broken down for just as long as its repair" {
-  var season = Season(3, 1), seen = 0
+  var season = Season(3, 1, :prompt), seen = 0
   season.assign_sensibly()
   for report in season.run_out() {
     for at, timeline in report.timelines {
@@ -113,7 +114,7 @@ test "a combine's timeline shows it broken down for just as long as its repair" 
 fn saved_by_inspecting(levels: [Loudness]) -> Int {
   var saved = 0
   for seed in 0..12 {
-    var season = Season(3, u32(seed))
+    var season = Season(3, u32(seed), :prompt)
     season.assign_sensibly()
     while not season.is_over() {
       worrying = season.workshop.symptoms.filter(symptom => levels.has(symptom.loudness))
@@ -136,7 +137,7 @@ test "choosing which noises can wait beats both ignoring them all and inspecting
 }
 
 test "a day's breakdowns cost what a twin season with new parts stores beyond it" {
-  var season = Season(3, u32(each(0..4))), total = 0
+  var season = Season(3, u32(each(0..4)), :prompt), total = 0
   season.assign_sensibly()
   while not season.is_over() {
     var twin = copy season
@@ -152,7 +153,7 @@ test "a day's breakdowns cost what a twin season with new parts stores beyond it
 }
 
 test "one breakdown costs what a twin season with just the day's other failures stores beyond it" {
-  var season = Season(6, 3), priced = 0
+  var season = Season(6, 3, :prompt), priced = 0
   season.assign_sensibly()
   while not season.is_over() {
     evening = copy season
@@ -170,7 +171,7 @@ test "one breakdown costs what a twin season with just the day's other failures 
 }
 
 test "a report is the same whether or not the noises that didn't fail are harmless" {
-  var season = Season(3, u32(each(0..12)))
+  var season = Season(3, u32(each(0..12)), :prompt)
   season.assign_sensibly()
   while not season.is_over() {
     var twin = copy season
@@ -193,7 +194,7 @@ pub fn prolong_in_season(edit season: Season, parts: [Part]) {
 }
 
 test "a cost doesn't include the time that the morning's inspections took" {
-  var season = Season(6, u32(each(0..4))), priced = 0
+  var season = Season(6, u32(each(0..4)), :prompt), priced = 0
   season.assign_sensibly()
   while not season.is_over() {
     noisy = season.workshop.symptoms.map(symptom => symptom.part)
@@ -209,7 +210,7 @@ test "a cost doesn't include the time that the morning's inspections took" {
 }
 
 test "when the field that a combine is driving to gets finished, the harvest carries on" {
-  var season = Season(2, 1)
+  var season = Season(2, 1, :prompt)
   (alder_home, alder_hill, birch_home) = (0, 1, 3)
   season.obey(:assign(:combine(0), [birch_home, alder_hill]))
   season.obey(:assign(:combine(1), [alder_hill, alder_home]))
@@ -226,7 +227,7 @@ test "when the field that a combine is driving to gets finished, the harvest car
 
 // Two carts haul from a wet field and one from a nearly dry one, so the dryer's bin fills.
 fn first_day_with_lone_cart(lone: Size) -> Report {
-  var season = Season(3, 1)
+  var season = Season(3, 1, :prompt)
   (birch_home, cedar_river) = (3, 8)
   season.obey(:assign(:combine(0), [cedar_river]))
   season.obey(:assign(:combine(1), [birch_home]))
@@ -244,7 +245,7 @@ test "a cart gets its turn at a full bin, whatever its number" {
 }
 
 test "each day's plan is kept as it stood when the day ran" {
-  var season = Season(2, 1)
+  var season = Season(2, 1, :prompt)
   season.assign_sensibly()
   first = season.plan()
   _ = season.run_day()
