@@ -24,9 +24,16 @@ fn is_readable(name: Str) -> Bool {
     and not chars.any(char => char is '\u{0}'..='\u{1f}' | '\u{7f}'..='\u{9f}')
 }
 
-// What's fixed when a co-op is founded. Players only see the seed once the season is over. `name`
-// is its first name, which its oldest reports may still show, and `Coop.name` is its present one.
-pub data Terms { name: CoopName, farms: FarmCount, seed: u32, evening_minutes: EveningMinutes }
+// What's fixed when a co-op is founded. Players only see the seed once the season is over. Reports
+// from before co-ops could be renamed still show the founding name.
+pub data Terms {
+  founding_name: CoopName,
+  farms: FarmCount,
+  seed: u32,
+  evening_minutes: EveningMinutes,
+}
+
+pub Terms is store.Row { founding_name as "name" }
 
 // `member` is an account's id, `farm` counts from 0, and `agreed_to` is a revision of the plan.
 pub data Neighbor { member: Text, name: Text, farm: Size, agreed_to: Size? = none }
@@ -65,15 +72,15 @@ pub type Coop {
   claim every method except [agree] {
     every neighbor in @neighbors { neighbor.agreed_to is none or (old @neighbors).has(neighbor) }
   }
-  // The name only changes by renaming, and the first name is never lost.
+  // The name only changes by renaming, and the founding name is never lost.
   claim every method except [rename] { @renamed_to == old @renamed_to }
   claim every method { @terms == old @terms }
 
 pub Coop is Equal, store.Row
 
 pub fn Coop.new(take terms: Terms, member: Str, member_name: Str, now: Moment) -> Coop {
-  proved require is_readable(terms.name)
-  claim result.name() == terms.name and result.season.harvest.timing is :prompt
+  proved require is_readable(terms.founding_name)
+  claim result.name() == terms.founding_name and result.season.harvest.timing is :prompt
   claim every neighbor in result.neighbors { neighbor.agreed_to is none }
 
   season = Season(terms.farms, terms.seed, :prompt)
@@ -91,7 +98,7 @@ fn Terms.new_evening(self, now: Moment) -> Evening { :open(now + 1m * @evening_m
 
 fn new_invitation() -> Text { codec.hex(Random.bytes(16)) }
 
-pub fn Coop.name(self) -> Text { @renamed_to else @terms.name }
+pub fn Coop.name(self) -> Text { @renamed_to else @terms.founding_name }
 
 // A name is no part of the plan, so it may change at any time.
 pub fn Coop.rename(edit self, name: CoopName) {

@@ -6,7 +6,12 @@ const start = Moment.epoch()
 const order = Order.assign(:cart(0), [0])
 
 fn anns_coop() -> Coop {
-  Coop(Terms { name: "Valley", farms: 2, seed: 1, evening_minutes: 60 }, "ann", "Ann", start)
+  Coop(
+    Terms { founding_name: "Valley", farms: 2, seed: 1, evening_minutes: 60 },
+    "ann",
+    "Ann",
+    start,
+  )
 }
 
 test "the plan closes on time, even if the server is late in running the day" {

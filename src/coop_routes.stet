@@ -32,7 +32,13 @@ data NewCoop is Json {
 fn create(caller: SignedIn<Text>, request: Request, new: NewCoop) -> Response {
   database.write(request, caller, (state, tx) => {
     seed = new.seed else u32(Random.below(1 << 32))
-    terms = Terms { name: new.name, farms: new.farms, seed, evening_minutes: new.evening_minutes }
+    terms = Terms {
+      founding_name: new.name,
+      farms: new.farms,
+      seed,
+      evening_minutes: new.evening_minutes,
+    }
+
     coop = Coop(terms, tx.user_id, member_name(tx), tx.now)
     id = state.add_coop(edit tx, coop)
     Created(CoopView.of(id, coop)).respond()

@@ -1,5 +1,7 @@
-// Checks debriefs against a slow model, which shares no code with a replay. For each question it
-// plays a whole new season, as another co-op with the same seed would, and reads its reports.
+// Checks debriefs against a slow model. For each question it plays a whole new season, as another
+// co-op with the same seed would, and reads its reports. It uses neither `Replay` nor `History`, so
+// it checks how a debrief sets its replays up and reads them. It can't find a fault in how a day
+// runs, since both go through `work_day`, the workshop and `working_minutes`.
 import random
 import ./coop { Terms, set_timing }
 import ./field { FarmCount }
@@ -7,7 +9,7 @@ import ./demand { Timing }
 import ./parts { PartKind }
 import ./report { Report }
 import ./season { Order, prolong_in_season, sensible_orders }
-import ./workshop { shows }
+import ./workshop { has_symptom }
 
 // What the players did on one evening.
 data Orders { assignments: List<Order>, queue: List<Part> }
@@ -20,7 +22,7 @@ fn play(terms: Terms, orders: [Orders], never_failing: [Part] = []) -> Played {
   var played = Played { evenings: [season], reports: [] }
   for evening in orders {
     for order in evening.assignments { season.obey(order) }
-    noisy = evening.queue.filter(part => shows(season.workshop.symptoms, part))
+    noisy = evening.queue.filter(part => has_symptom(season.workshop.symptoms, part))
     for part in noisy.first_items(6) { season.obey(:book(part)) }
     prolong_in_season(edit season, never_failing)
     played.reports.push(season.run_day())
@@ -131,7 +133,8 @@ fn draw_orders(season: Season, edit rng: random.Rng) -> Orders {
 // Returns a co-op after the rain, and what its players did.
 fn finished_coop(farms: FarmCount, seed: u32, timing: Timing = :prompt) -> (Coop, List<Orders>) {
   var now = Moment.epoch(), rng = random.new(seed), orders = List<Orders>()
-  var coop = Coop(Terms { name: "Valley", farms, seed, evening_minutes: 60 }, "ann", "Ann", now)
+  var coop =
+    Coop(Terms { founding_name: "Valley", farms, seed, evening_minutes: 60 }, "ann", "Ann", now)
   set_timing(edit coop, timing)
   for day in 1..=6 {
     evening = draw_orders(coop.season, edit rng)

@@ -35,7 +35,7 @@ pub fn fails_only_within_its_life(
       :renew(parts) => workshop.renew(parts)
       :report(day) => workshop.listen(day)
       :work(running, minute) => {
-        if shows(workshop.symptoms, part) and running.has(part.machine) { worked += 1 }
+        if has_symptom(workshop.symptoms, part) and running.has(part.machine) { worked += 1 }
         if workshop.wear(running, minute).any(breakdown => breakdown.part == part) {
           if is_new or worked < part.kind.shortest or worked > part.kind.longest { return false }
           is_new = true
@@ -54,7 +54,7 @@ spec fn Workshop.is_as_watched(self, part: Part, worked: Int, is_new: Bool) -> B
         :sound => true
         :wearing(_, noise) => not is_new
           and worked == 0
-          and not shows(@symptoms, part)
+          and not has_symptom(@symptoms, part)
           and noise.is_in_range(part.kind, 0)
         :noisy(_, noise) => not is_new and noise.is_in_range(part.kind, worked)
       }

@@ -23,8 +23,9 @@ pub spec fn Account.adds_up(self) -> Bool {
 
 pub fn Account.spoiled(self) -> Int { @heated + @lost_to_rain }
 
-// `kg` is how much more would have been in the store by morning, with no breakdown. A breakdown
-// can be lucky, as when it spares the dryer a wet load, so that may be negative.
+// `kg` is how much more would have been stored without the breakdowns that it prices. A report
+// counts that to the next morning, and a debrief to the season's end. A breakdown can be lucky, as
+// when it spares the dryer a wet load, so it may be negative.
 pub data Cost { working_minutes: Size = 0, kg: Int = 0 }
 
 // Whether this many kilograms an hour make up the cost, to within one.

@@ -58,7 +58,7 @@ pub fn ReportView.of(report: Report, coop: Coop) -> ReportView {
   }
 
   ReportView {
-    coop: report.coop_name else coop.terms.name,
+    coop: report.coop_name else coop.terms.founding_name,
     weather: WeatherView.of(report.weather),
     cut_tons: tons(report.cut_by_field.sum()),
     saved_tons: tons(report.closing.stored - report.opening.stored),

@@ -11,7 +11,7 @@ import ./pricing { Morning }
 import ./report { Account, Cost, Report }
 import ./weather { Day, Weather, minutes_per_day, season_days }
 import ./workday { WorkedDay, cutting_minutes, is_recorded, work_day }
-import ./workshop { Workshop, shows }
+import ./workshop { Workshop, has_symptom }
 import ./yard { Yard }
 
 // The crop and the yard grow with the number of combines, so every size of co-op is about as hard.
@@ -166,7 +166,7 @@ pub fn Season.run_day(edit self) -> Report {
   )
 
   // Only a part that the last report warned of can fail, and this report is the next warning.
-  claim every breakdown in result.breakdowns { shows(old @workshop.symptoms, breakdown.part) }
+  claim every breakdown in result.breakdowns { has_symptom(old @workshop.symptoms, breakdown.part) }
   claim result.symptoms == @workshop.symptoms
 
   // Each breakdown takes the handbook's time, and has a cost. The season's cost is the days' sum.

@@ -13,7 +13,7 @@ import ./weather { Day, season_days }
 
 // These two list what players may know, so a field that's added later is a secret until it's here.
 spec fn coops_look_alike(a: Coop, b: Coop) -> Bool {
-  a.terms.name == b.terms.name
+  a.terms.founding_name == b.terms.founding_name
     and a.renamed_to == b.renamed_to
     and a.terms.farms == b.terms.farms
     and a.terms.evening_minutes == b.terms.evening_minutes

@@ -7,7 +7,7 @@ import server/saved_state { Tx }
 import server/store
 import ./coop { Coop }
 import ./report { Report }
-import ./workshop { shows }
+import ./workshop { has_symptom }
 
 const max_coops_per_member = 50
 
@@ -188,7 +188,7 @@ pub State is saved_state.Stored {
     were_warned = reports.all_changes(before.reports, ((id, day), _, now) => {
       report = now else return true
       warnings = before.reports.get((id, day - 1))?.symptoms else []
-      report.breakdowns.all(breakdown => shows(warnings, breakdown.part))
+      report.breakdowns.all(breakdown => has_symptom(warnings, breakdown.part))
     })
 
     tx.guard_rule("a part only fails if the day before's report had its symptom", were_warned)

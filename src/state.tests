@@ -6,7 +6,7 @@ import ./workshop { Breakdown }
 
 fn founded_by(member: Str, seed: u32 = 1) -> Coop {
   Coop(
-    Terms { name: "Valley", farms: 2, seed, evening_minutes: 60 },
+    Terms { founding_name: "Valley", farms: 2, seed, evening_minutes: 60 },
     member,
     member,
     Moment.epoch(),

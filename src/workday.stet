@@ -4,7 +4,7 @@ import ./harvest { Conditions, Harvest, Work, is_cut_by }
 import ./machine { Activity, Machine, StopCause, Stops }
 import ./timeline { Timeline }
 import ./weather { Minute, Weather, minutes_per_day }
-import ./workshop { Breakdown, Inspection, Workshop, shows }
+import ./workshop { Breakdown, Inspection, Workshop, has_symptom }
 
 // There's a timeline for each combine, up to when cutting ends. The breakdowns are in the order
 // that they happened.
@@ -24,7 +24,7 @@ pub fn work_day(
   claim harvest.yard.stored >= old harvest.yard.stored
     and harvest.yard.heated >= old harvest.yard.heated
   claim every timeline in result.timelines { timeline.minutes() == weather.cutting_ends }
-  claim every breakdown in result.breakdowns { shows(old workshop.symptoms, breakdown.part) }
+  claim every breakdown in result.breakdowns { has_symptom(old workshop.symptoms, breakdown.part) }
   claim every breakdown in result.breakdowns { breakdown.lasts_its_repair() }
   claim Harvest.run_minute.calls.size == minutes_per_day
   claim before Harvest.run_minute(_, now) {

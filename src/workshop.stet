@@ -45,12 +45,12 @@ pub type Workshop {
 }
   // allow(slow-guard): the largest co-op has 30 parts.
   claim every each in @fitted {
-    if each.condition is :noisy(_, _) { shows(@symptoms, each.part) }
+    if each.condition is :noisy(_, _) { has_symptom(@symptoms, each.part) }
   }
 
 pub Workshop is Equal, store.Row
 
-pub fn shows(symptoms: [Symptom], part: Part) -> Bool {
+pub fn has_symptom(symptoms: [Symptom], part: Part) -> Bool {
   claim result == any symptom in symptoms { symptom.part == part }
 
   symptoms.any(symptom => symptom.part == part)
@@ -108,9 +108,9 @@ fn draw_condition(kind: PartKind, edit rng: Rng) -> Condition {
 // Booking a part twice changes nothing.
 pub fn Workshop.book(edit self, part: Part) {
   claim @symptoms == old @symptoms
-  claim if succeeds { @booked.has(part) and shows(@symptoms, part) }
+  claim if succeeds { @booked.has(part) and has_symptom(@symptoms, part) }
 
-  if not shows(@symptoms, part) { fail BookingRefusal.no_symptom }
+  if not has_symptom(@symptoms, part) { fail BookingRefusal.no_symptom }
   if @booked.has(part) { return }
   if @booked.size >= max_inspections { fail BookingRefusal.mechanic_busy }
   @booked.push(part)
@@ -145,7 +145,7 @@ pub spec fn Workshop.is_inspected_by(self, inspections: [Inspection]) -> Bool {
 // longer, and a harmless noise is silenced.
 pub fn Workshop.inspect(edit self) -> List<Inspection> {
   claim every symptom in @symptoms {
-    shows(old @symptoms, symptom.part) and not (old @booked).has(symptom.part)
+    has_symptom(old @symptoms, symptom.part) and not (old @booked).has(symptom.part)
   }
 
   claim (old self).is_inspected_by(result)
@@ -208,7 +208,7 @@ pub fn Workshop.outlast_season(edit self, parts: [Part]) {
 pub fn Workshop.wear(edit self, running: [Machine], minute: Minute) -> List<Breakdown> {
   require minute < minutes_per_day
   claim @symptoms == old @symptoms
-  claim every breakdown in result { shows(@symptoms, breakdown.part) }
+  claim every breakdown in result { has_symptom(@symptoms, breakdown.part) }
   claim @fitted == (old @fitted).map(was => {
     if running.has(was.part.machine) {
       Fitted { ..was, condition: was.condition.after_a_minute() }

@@ -74,7 +74,7 @@ test "the mechanic takes the bookings in order, and a worn part takes longer" {
 
   expect workshop.inspect().is_empty()
   workshop.listen(2)
-  expect workshop.symptoms.size == 6 and not shows(workshop.symptoms, belt)
+  expect workshop.symptoms.size == 6 and not has_symptom(workshop.symptoms, belt)
 }
 
 test "a part that outlasts the season never fails, and is still found as it was drawn" {
