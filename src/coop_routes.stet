@@ -6,10 +6,10 @@ import server/http { Created, Reply, Request, Response, SignedIn }
 import server/saved_state { Tx }
 import server/verbs { Verbs }
 import ./coop { Coop, EveningMinutes, ReadableName, Terms }
+import ./coop_view { CoopSummary, CoopView }
 import ./debrief_view { DebriefView }
 import ./field { FarmCount }
 import ./state { database }
-import ./views { CoopSummary, CoopView }
 
 pub fn add_routes(edit router: http.Router<Text>) {
   router.write("POST /coops", create)

@@ -2,10 +2,10 @@
 import json { Json }
 import server/http { Request, Response, SignedIn }
 import server/verbs { Verbs }
+import ./coop_view { CoopView }
 import ./plan { PlanChange }
 import ./report_view { ReportView }
 import ./state { database, run_days }
-import ./views { CoopView }
 import ./weather { Day }
 
 pub fn add_routes(edit router: http.Router<Text>) {

@@ -4,9 +4,8 @@ import ./coop { Coop }
 import ./debrief { Debrief, Fate, KnockOn, Lesson }
 import ./field { Field }
 import ./grain { Tons, tons }
-import ./report_view { Finding }
 import ./season { DayPlan }
-import ./views { BookingView, CostView, is_named }
+import ./views { BookingView, CostView, Finding, is_named }
 
 pub data DebriefView is Json {
   saved_tons: Tons,

@@ -5,7 +5,7 @@ import ./grain { Tons, tons }
 import ./machine { Activity, Machine }
 import ./report { Report }
 import ./timeline { Timeline }
-import ./views { AccountView, CostView, SymptomView, WeatherView, is_named }
+import ./views { AccountView, CostView, Finding, SymptomView, WeatherView, is_named }
 import ./weather { clock, minutes_per_day }
 import ./workshop { Breakdown, Inspection }
 
@@ -88,7 +88,6 @@ pub fn renaming_keeps_reports(edit coop: Coop, name: ReadableName, report: Repor
 
 pub data CutView { name: Text, cut_tons: Tons }
 
-pub type Finding = worn | harmless
 pub data InspectionView { machine: Text, part: Text, from: Text, to: Text, found: Finding }
 
 spec fn InspectionView.shows(self, inspection: Inspection) -> Bool {

@@ -3,12 +3,12 @@
 // Nothing calls this code.
 import error
 import ./coop { Coop, ReadableName }
+import ./coop_view { CoopSummary, CoopView }
 import ./debrief_view { DebriefView }
 import ./plan { PlanChange }
 import ./report { Report }
 import ./report_view { ReportView }
 import ./season { Season }
-import ./views { CoopSummary, CoopView }
 import ./weather { Day, season_days }
 
 // These two list what players may know, so a field that's added later is a secret until it's here.
