@@ -1,4 +1,5 @@
 // A season's debrief, as players are sent it.
+import format { Flat }
 import json { Json }
 import ./coop { Coop }
 import ./debrief { Debrief, Fate, KnockOn, Lesson }
@@ -48,18 +49,11 @@ fn PlanView.of(day: Int, plan: DayPlan, fields: [Field]) -> PlanView {
   }
 }
 
-pub type Outcome = inspected | broke_down | left
-
 pub data NoiseView {
   machine: Text,
   part: Text,
   since_day: Int,
-  found: Finding,
-  outcome: Outcome,
-  day: Int? = none,
-  life_left_minutes: Int? = none,
-  cost: CostView? = none,
-  knock_on: List<KnockOnView>? = none,
+  fate: Flat<FateView>,  // Its fields are sent as the noise's own.
   saved_if_left_tons: Tons,
   fails_if_left: Bool,
   choices: List<ChoiceView>,
@@ -67,6 +61,90 @@ pub data NoiseView {
 }
 
 pub data ChoiceView { inspect_on: Int, saved_tons: Tons }
+
+spec fn NoiseView.shows(self, lesson: Lesson) -> Bool {
+  is_named(lesson.part, @machine, @part)
+    and @since_day == lesson.since
+    and @fate.value.shows(lesson.fate)
+    and @saved_if_left_tons.units == lesson.saved_if_left
+    and @fails_if_left == lesson.fails_if_left
+    and @best_day == lesson.best_day()
+    and (@best_day is none or (@fate.value.found is :worn and @fails_if_left))
+    and @choices.size == lesson.choices.size
+    and every at, choice in lesson.choices {
+      @choices[at].inspect_on == choice.day and @choices[at].saved_tons.units == choice.saved
+    }
+}
+
+fn NoiseView.of(lesson: Lesson) -> NoiseView {
+  claim result.shows(lesson)
+
+  NoiseView {
+    machine: lesson.part.machine.label(),
+    part: lesson.part.kind.name,
+    since_day: lesson.since,
+    fate: Flat(FateView.of(lesson.fate)),
+    saved_if_left_tons: tons(lesson.saved_if_left),
+    fails_if_left: lesson.fails_if_left,
+    choices: lesson.choices.map(each => ChoiceView {
+      inspect_on: each.day,
+      saved_tons: tons(each.saved),
+    }),
+    best_day: lesson.best_day(),
+  }
+}
+
+pub type Outcome = inspected | broke_down | left
+
+pub data FateView {
+  found: Finding,
+  outcome: Outcome,
+  day: Int? = none,
+  life_left_minutes: Int? = none,
+  cost: CostView? = none,
+  knock_on: List<KnockOnView>? = none,
+}
+
+spec fn FateView.shows(self, fate: Fate) -> Bool {
+  (@found is :worn) == (@outcome is :broke_down or @life_left_minutes is not none) and match fate {
+    :inspected(day, life) => @outcome is :inspected
+      and @day == day
+      and @life_left_minutes == life
+      and @cost is none
+      and @knock_on is none
+    :broke_down(day, cost, knock_on) => @outcome is :broke_down
+      and @day == day
+      and @life_left_minutes is none
+      and @cost is some(shown)
+      and shown.shows(cost)
+      and @knock_on is some(listed)
+      and listed.size == knock_on.size
+      and every at, other in knock_on { listed[at].shows(other) }
+    :left(life) => @outcome is :left
+      and @day is none
+      and @life_left_minutes == life
+      and @cost is none
+      and @knock_on is none
+  }
+}
+
+fn FateView.of(fate: Fate) -> FateView {
+  claim result.shows(fate)
+
+  found: Finding = if fate.was_worn() { :worn } else { :harmless }
+  match fate {
+    :inspected(day, life) => FateView { found, outcome: :inspected, day, life_left_minutes: life }
+    :broke_down(day, cost, knock_on) => FateView {
+      found,
+      outcome: :broke_down,
+      day,
+      cost: CostView.of(cost),
+      knock_on: knock_on.map(other => KnockOnView.of(other)),
+    }
+    :left(life) => FateView { found, outcome: :left, life_left_minutes: life }
+  }
+}
+
 pub data KnockOnView { machine: Text, part: Text, working_minutes: Int, replay_minutes: Int }
 
 spec fn KnockOnView.shows(self, other: KnockOn) -> Bool {
@@ -84,69 +162,5 @@ fn KnockOnView.of(other: KnockOn) -> KnockOnView {
     part: part.kind.name,
     working_minutes,
     replay_minutes,
-  }
-}
-
-spec fn NoiseView.shows(self, lesson: Lesson) -> Bool {
-  is_named(lesson.part, @machine, @part)
-    and @since_day == lesson.since
-    and @shows_fate(lesson.fate)
-    and (@knock_on is not none) == (@outcome is :broke_down)
-    and (@found is :worn) == (@outcome is :broke_down or @life_left_minutes is not none)
-    and @saved_if_left_tons.units == lesson.saved_if_left
-    and @fails_if_left == lesson.fails_if_left
-    and @best_day == lesson.best_day()
-    and (@best_day is none or (@found is :worn and @fails_if_left))
-    and @choices.size == lesson.choices.size
-    and every at, choice in lesson.choices {
-      @choices[at].inspect_on == choice.day and @choices[at].saved_tons.units == choice.saved
-    }
-}
-
-spec fn NoiseView.shows_fate(self, fate: Fate) -> Bool {
-  match fate {
-    :inspected(day, life) =>
-      @outcome is :inspected and @day == day and @life_left_minutes == life and @cost is none
-    :broke_down(day, cost, knock_on) => @outcome is :broke_down
-      and @day == day
-      and @life_left_minutes is none
-      and @cost is some(shown)
-      and shown.shows(cost)
-      and @knock_on is some(listed)
-      and listed.size == knock_on.size
-      and every at, other in knock_on { listed[at].shows(other) }
-    :left(life) =>
-      @outcome is :left and @day is none and @life_left_minutes == life and @cost is none
-  }
-}
-
-fn NoiseView.of(lesson: Lesson) -> NoiseView {
-  claim result.shows(lesson)
-
-  view = NoiseView {
-    machine: lesson.part.machine.label(),
-    part: lesson.part.kind.name,
-    since_day: lesson.since,
-    found: if lesson.fate.was_worn() { :worn } else { :harmless },
-    outcome: :left,
-    saved_if_left_tons: tons(lesson.saved_if_left),
-    fails_if_left: lesson.fails_if_left,
-    choices: lesson.choices.map(each => ChoiceView {
-      inspect_on: each.day,
-      saved_tons: tons(each.saved),
-    }),
-    best_day: lesson.best_day(),
-  }
-
-  match lesson.fate {
-    :inspected(day, life) => NoiseView { ..view, outcome: :inspected, day, life_left_minutes: life }
-    :broke_down(day, cost, knock_on) => NoiseView {
-      ..view,
-      outcome: :broke_down,
-      day,
-      cost: CostView.of(cost),
-      knock_on: knock_on.map(other => KnockOnView.of(other)),
-    }
-    :left(life) => NoiseView { ..view, life_left_minutes: life }
   }
 }
