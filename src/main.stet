@@ -13,6 +13,7 @@ import ./accounts
 import ./coop_routes
 import ./day_routes
 import ./handbook
+import ./renaming  // This and secrecy are only imported for their proofs.
 import ./secrecy
 import ./state { database }
 

@@ -1,6 +1,6 @@
 // A day's report, as players are sent it.
 import json { Json }
-import ./coop { Coop, ReadableName }
+import ./coop { Coop }
 import ./grain { Tons, tons }
 import ./machine { Activity, Machine }
 import ./report { Report }
@@ -74,16 +74,6 @@ pub fn ReportView.of(report: Report, coop: Coop) -> ReportView {
       at => TimelineView.of(:combine(at), report.timelines[at]),
     ),
   }
-}
-
-// Proves that a report reads as it did, even if it has no name of its own. Nothing calls this.
-pub fn renaming_keeps_reports(edit coop: Coop, name: ReadableName, report: Report) {
-  claim if ReportView.of(report, old coop) returns before
-      and ReportView.of(report, coop) returns after {
-    identical(before, after)
-  }
-
-  coop.rename(name)
 }
 
 pub data CutView { name: Text, cut_tons: Tons }

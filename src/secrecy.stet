@@ -57,9 +57,9 @@ pub fn debrief_keeps_secrets(a: Coop, b: Coop) -> ProofOnly<Bool> fails nothing 
   proof_only(first is not none and identical(first, second))
 }
 
-// In each of the next four, both co-ops refuse in the same words, or both accept. Either way they
+// In each of the next three, both co-ops refuse in the same words, or both accept. Either way they
 // still look alike, so no run of requests can tell them apart.
-pub fn orders_keep_secrets(
+pub fn planning_keeps_secrets(
   edit a: Coop,
   edit b: Coop,
   member: Str,
@@ -68,29 +68,11 @@ pub fn orders_keep_secrets(
   now: Moment,
 ) -> ProofOnly<Bool> fails nothing {
   proved require coops_look_alike(a, b)
-  proved require change is not :agree(_)
-  claim result and coops_look_alike(a, b) by { cases change }
+  claim result and coops_look_alike(a, b) by { cases change is :agree(_) }
 
   var first: error.Error? = none, second: error.Error? = none
   plan.apply(edit a, member, day, change, now) catch refusal { first = refusal }
   plan.apply(edit b, member, day, change, now) catch refusal { second = refusal }
-  proof_only(identical(first, second))
-}
-
-pub fn agreeing_keeps_secrets(
-  edit a: Coop,
-  edit b: Coop,
-  member: Str,
-  day: Day,
-  revision: Int,
-  now: Moment,
-) -> ProofOnly<Bool> fails nothing {
-  proved require coops_look_alike(a, b)
-  claim result and coops_look_alike(a, b)
-
-  var first: error.Error? = none, second: error.Error? = none
-  plan.apply(edit a, member, day, :agree(revision), now) catch refusal { first = refusal }
-  plan.apply(edit b, member, day, :agree(revision), now) catch refusal { second = refusal }
   proof_only(identical(first, second))
 }
 

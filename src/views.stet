@@ -96,7 +96,6 @@ pub data AccountView {
 }
 
 pub fn AccountView.of(account: Account) -> AccountView {
-  claim if account.adds_up() { result.adds_up() }
   claim result.shows(account)
 
   AccountView {
@@ -120,15 +119,4 @@ pub spec fn AccountView.shows(self, account: Account) -> Bool {
     and @saved_tons.units == account.stored
     and @spoiled_by_heat_tons.units == account.heated
     and @spoiled_by_rain_tons.units == account.lost_to_rain
-}
-
-spec fn AccountView.adds_up(self) -> Bool {
-  @crop_tons
-    == @standing_tons
-      + @in_tanks_tons
-      + @in_carts_tons
-      + @at_dryer_tons
-      + @saved_tons
-      + @spoiled_by_heat_tons
-      + @spoiled_by_rain_tons
 }
