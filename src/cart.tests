@@ -1,6 +1,4 @@
-fn fields() -> List<Field> {
-  [Field("near", 0, 5, 50_000, 15), Field("far", 0, 20, 50_000, 15)]
-}
+fn fields() -> List<Field> { [Field("near", 5, 50_000, 15), Field("far", 20, 50_000, 15)] }
 
 fn minutes_to_reach(edit cart: Cart, field: Size, edit yard: Yard) -> Int {
   var minutes = 0

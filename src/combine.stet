@@ -78,7 +78,7 @@ pub fn Combine.unload(edit self, room: Kg) -> Grain {
 }
 
 test "a tank fills in twenty minutes, and then nothing more is cut" {
-  var combine = Combine(), field = Field("alder-home", 0, 5, 50_000, 15)
+  var combine = Combine(), field = Field("alder-home", 5, 50_000, 15)
   weather = Weather { day: 1, dew_lifts: 0, cutting_ends: 660 }
   for minute in 0..30 {
     expect combine.is_full() == (minute >= 20)
@@ -97,7 +97,7 @@ test "a move takes half an hour, and starts over if the field changes" {
 }
 
 test "a combine passes over the fields on its route that are finished" {
-  fields = [Field("a", 0, 5, 100, 15), Field("b", 0, 5, 0, 15), Field("c", 0, 5, 100, 15)]
+  fields = [Field("a", 5, 100, 15), Field("b", 5, 0, 15), Field("c", 5, 100, 15)]
   expect Combine { route: [1, 2, 0] }.next_field(fields) == 2
   expect Combine { route: [1] }.next_field(fields) is none
 }

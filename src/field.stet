@@ -19,17 +19,17 @@ const ripe_moisture = 13
 
 pub type Field {
   pub readonly name: Text,
-  pub readonly farm: Size,
   pub readonly minutes_away: Size,  // from the yard, by cart
   pub readonly crop: Kg,
   pub readonly standing: Kg,
   first_moisture: Moisture,
 }
 
-pub Field is Equal, store.Row
+pub Field is Equal
+pub Field is store.Row { removed = ["farm"] }
 
-pub fn Field.new(name: Str, farm: Size, minutes_away: Size, crop: Kg, moisture: Moisture) -> Field {
-  Field { name, farm, minutes_away, crop, standing: crop, first_moisture: moisture }
+pub fn Field.new(name: Str, minutes_away: Size, crop: Kg, moisture: Moisture) -> Field {
+  Field { name, minutes_away, crop, standing: crop, first_moisture: moisture }
 }
 
 // Returns three fields for each farm, with about `total` kilograms among them all.
@@ -42,7 +42,7 @@ pub fn draw_fields(farms: FarmCount, total: Kg, edit rng: Rng) -> List<Field> {
       minutes_away = rng.between(site.nearest, site.farthest)
       crop = average * rng.between(80, 120) / 100
       moisture = moistures[fields.size]
-      fields.push(Field("{farm_names[farm]}-{site.name}", farm, minutes_away, crop, moisture))
+      fields.push(Field("{farm_names[farm]}-{site.name}", minutes_away, crop, moisture))
     }
   }
 
@@ -69,7 +69,7 @@ pub fn Field.cut(edit self, kg: Kg, weather: Weather, minute: Minute) -> Grain {
 }
 
 test "a field ripens, and is damper early in the day" {
-  var field = Field("alder-home", 0, 5, 1000, 17)
+  var field = Field("alder-home", 5, 1000, 17)
   expect field.moisture_on(1) == 17 and field.moisture_on(3) == 15 and field.moisture_on(6) == 13
 
   third_day = Weather { day: 3, dew_lifts: 60, cutting_ends: 660 }

@@ -15,10 +15,10 @@ fn harvest_with(
   timing: Timing = :prompt,
 ) -> Harvest {
   fields: List<Field> = [
-    Field("near", 0, 5, 500_000, 13),
-    Field("far", 0, 25, 500_000, 13),
-    Field("wet", 1, 5, 500_000, 24),
-    Field("small", 1, 5, 9_100, 13),
+    Field("near", 5, 500_000, 13),
+    Field("far", 25, 500_000, 13),
+    Field("wet", 5, 500_000, 24),
+    Field("small", 5, 9_100, 13),
   ]
 
   var harvest = Harvest(fields, combines.size, carts.size, Yard(20_000, 5_000), timing)
@@ -245,7 +245,7 @@ test "if the carts list every field, all that the combines are sent to is stored
   routes: [[Patch; 2]; 3],
   first_hauls: [Patch; 2],
 ) {
-  fields = List.filled_by(3, at => Field("{at}", 0, 5 + 10 * at, 300 * minutes_to_cut[at], 13))
+  fields = List.filled_by(3, at => Field("{at}", 5 + 10 * at, 300 * minutes_to_cut[at], 13))
   var harvest = Harvest(fields, 3, 2, Yard(20_000, 5_000), :prompt), sent = Set<Size>()
   for at, picks in routes {
     route = Set.of(picks.map(field => Size(field)))
@@ -269,7 +269,7 @@ test "whatever the orders, a free cart never passes over a field that a combine 
   minutes_to_cut: [Minutes; 4],
   shifts: [Shift; 2],
 ) {
-  fields = List.filled_by(4, at => Field("{at}", 0, 4 + 3 * at, 900 * minutes_to_cut[at], 13))
+  fields = List.filled_by(4, at => Field("{at}", 4 + 3 * at, 900 * minutes_to_cut[at], 13))
   var harvest = Harvest(fields, 3, 3, Yard(20_000, 5_000), :prompt)
   weather = Weather { ..fair, cutting_ends: 150 }
   for shift in shifts {
@@ -304,7 +304,7 @@ test "whatever the orders, no cart tips damp grain ahead of one that has waited 
   hauls: [Patch; 4],
   stopped: Pick,
 ) {
-  fields = List.filled_by(3, at => Field("{at}", 0, minutes_away[at], 500_000, 18 + at))
+  fields = List.filled_by(3, at => Field("{at}", minutes_away[at], 500_000, 18 + at))
   var harvest = Harvest(fields, 3, 4, Yard(10_000, 15_000), :prompt), waited = [0; 4]
   for at in 0..3 { harvest.assign(:combine(at), [at]) }
   for at, field in hauls { harvest.assign(:cart(at), [field]) }
