@@ -8,7 +8,7 @@ import ./report { Cost }
 import ./season { DayPlan, Season }
 import ./weather { Day, season_days }
 
-// Its costs run to the rain, where a report's only cover its own day.
+// Its costs run to the season's end, where a report's only cover its own day.
 pub data Debrief { saved: Kg, plans: List<DayPlan>, breakdown_cost: Cost, noises: List<Lesson> }
 
 // What really became of a noise. `life_left` is none if it was harmless.
