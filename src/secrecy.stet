@@ -68,11 +68,14 @@ pub fn planning_keeps_secrets(
   now: Moment,
 ) -> ProofOnly<Bool> fails nothing {
   proved require coops_look_alike(a, b)
-  claim result and coops_look_alike(a, b) by { cases change is :agree(_) }
+  claim result and coops_look_alike(a, b) by { cases change }
 
   var first: error.Error? = none, second: error.Error? = none
   plan.apply(edit a, member, day, change, now) catch refusal { first = refusal }
   plan.apply(edit b, member, day, change, now) catch refusal { second = refusal }
+
+  // Without this step, the case of an agreement is only proved by `--thorough`.
+  prove if change is :agree(_) { a.neighbors == b.neighbors }
   proof_only(identical(first, second))
 }
 
