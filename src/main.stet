@@ -1,5 +1,5 @@
 // Harvest Before the Rain, a cooperative harvest game. NOTES.md lists the rules that must always
-// hold, and README.md says what checks each of them.
+// hold, and README.md says what's proved and what's only tested.
 
 import cores
 import settings
